@@ -1,0 +1,153 @@
+// The artwork as the designer saved it. Its numbers are whole, so that "the same edge" is exact.
+
+// A kilometer each way. Within that, floats place a point to far less than a pixel.
+pub type Nanometers = Int where -1_000_000_000_000 <= it <= 1_000_000_000_000
+
+// An sRGB color, as 0xrrggbb.
+pub type Color = u32 where it <= 0xffffff
+
+// Measured right and down from the page's top left corner.
+pub data Place { x: Nanometers, y: Nanometers }
+pub data Corner { place: Place, color: Color }
+
+// A cubic Bézier curve with a color at each end.
+pub data Edge { start: Corner, start_handle: Place, end_handle: Place, end: Corner }
+
+pub fn Edge.reversed(self) -> Edge {
+  Edge { start: @end, start_handle: @end_handle, end_handle: @start_handle, end: @start }
+}
+
+// A corner of a patch, and the edge that leads from it to the next corner.
+pub data Side { corner: Corner, edge_name: Text, start_handle: Place, end_handle: Place }
+pub type SideIndex = Int where 0 <= it < 4
+pub data Patch { name: Text, sides: [Side; 4] }
+
+pub fn Patch.edge(self, index: SideIndex) -> Edge {
+  side = @sides[index]
+  Edge {
+    start: side.corner,
+    start_handle: side.start_handle,
+    end_handle: side.end_handle,
+    end: @sides[(index + 1) % 4].corner,
+  }
+}
+
+pub table Difference | words: Str {
+  endpoints          | "its endpoints"
+  curve              | "its curve"
+  colors             | "the colors at its ends"
+}
+
+// Says how two accounts of an edge differ, if they do. Either may run in either direction.
+fn difference(a: Edge, b: Edge) -> Difference? {
+  claim (result is none) == (a == b or a == b.reversed())
+  claim (result == :endpoints) == not joins_same_places(a, b)
+
+  back = b.reversed()
+  if a == b or a == back { return none }
+  if not has_same_ends(a, b) and not has_same_ends(a, back) { return :endpoints }
+  if has_same_curve(a, b) or has_same_curve(a, back) { :colors } else { :curve }
+}
+
+fn has_same_ends(a: Edge, b: Edge) -> Bool {
+  a.start.place == b.start.place and a.end.place == b.end.place
+}
+
+fn has_same_curve(a: Edge, b: Edge) -> Bool {
+  has_same_ends(a, b) and a.start_handle == b.start_handle and a.end_handle == b.end_handle
+}
+
+spec fn joins_same_places(a: Edge, b: Edge) -> Bool {
+  (a.start.place, a.end.place) == (b.start.place, b.end.place)
+    or (a.start.place, a.end.place) == (b.end.place, b.start.place)
+}
+
+pub data SideRef { patch: Size, side: SideIndex }
+
+// Two sides that give one name to different edges.
+pub data Conflict { first: SideRef, second: SideRef, difference: Difference }
+
+// Patches that agree on every edge that they share, in the order in which they're painted.
+pub type Mesh { pub readonly patches: List<Patch> }
+  claim agree(@patches)
+
+spec fn agree(patches: [Patch]) -> Bool {
+  every p in 0..patches.size {
+    every q in 0..patches.size {
+      every i in 0..4 {
+        every j in 0..4 { not clash(patches[p], i, patches[q], j) }
+      }
+    }
+  }
+}
+
+spec fn clash(a: Patch, i: SideIndex, b: Patch, j: SideIndex) -> Bool {
+  a.sides[i].edge_name == b.sides[j].edge_name
+    and a.edge(i) != b.edge(j)
+    and a.edge(i) != b.edge(j).reversed()
+}
+
+pub fn Mesh.new(take patches: List<Patch>) -> Mesh {
+  claim if succeeds { result.patches == old patches }
+  claim fails == not agree(old patches)
+
+  if find_conflict(patches) is some(conflict) { fail conflict }
+  Mesh { patches }
+}
+
+fn find_conflict(patches: [Patch]) -> Conflict? {
+  claim if result is none { agree(patches) }
+  claim if result is some(found) {
+    found.first.patch < patches.size
+      and found.second.patch < patches.size
+      and clash(
+        patches[found.first.patch],
+        found.first.side,
+        patches[found.second.patch],
+        found.second.side,
+      )
+  }
+
+  var first_uses = Map<Text, SideRef>()
+  for index, patch in patches {
+    invariant are_uses(first_uses, patches)
+    invariant every p in 0..index {
+      every i in 0..4 { matches_first(first_uses, patches, p, i) }
+    }
+
+    for side in 0..4 {
+      invariant are_uses(first_uses, patches)
+      invariant every p in 0..index {
+        every i in 0..4 { matches_first(first_uses, patches, p, i) }
+      }
+
+      invariant every i in 0..side { matches_first(first_uses, patches, index, i) }
+
+      second = SideRef { patch: index, side }
+      first = first_uses.get_or_insert(patch.sides[side].edge_name, second)
+      if difference(patches[first.patch].edge(first.side), patch.edge(side)) is some(found) {
+        return Conflict { first, second, difference: found }
+      }
+    }
+  }
+
+  none
+}
+
+spec fn are_uses(first_uses: Map<Text, SideRef>, patches: [Patch]) -> Bool {
+  every name, first in first_uses {
+    first.patch < patches.size and patches[first.patch].sides[first.side].edge_name == name
+  }
+}
+
+spec fn matches_first(
+  first_uses: Map<Text, SideRef>,
+  patches: [Patch],
+  p: Int,
+  i: SideIndex,
+) -> Bool {
+  0 <= p < patches.size
+    and first_uses.get(patches[p].sides[i].edge_name) is some(first)
+    and first.patch < patches.size
+    and not clash(patches[first.patch], first.side, patches[p], i)
+}

@@ -1,0 +1,39 @@
+fn side(x: Nanometers, y: Nanometers, edge_name: Str) -> Side {
+  middle = Place { x: 5, y: 5 }
+  corner = Corner { place: Place { x, y }, color: 0 }
+  Side { corner, edge_name, start_handle: middle, end_handle: middle }
+}
+
+// Two squares, which go along the edge "seam" in opposite directions.
+fn neighbors() -> List<Patch> {
+  west = [side(0, 0, "a"), side(9, 0, "seam"), side(9, 9, "b"), side(0, 9, "c")]
+  east = [side(9, 0, "d"), side(18, 0, "e"), side(18, 9, "f"), side(9, 9, "seam")]
+  [Patch { name: "west", sides: west }, Patch { name: "east", sides: east }]
+}
+
+test "an edge may be shared in either direction" {
+  expect Mesh(neighbors()).patches.size == 2
+  expect Mesh(neighbors() + neighbors()).patches.size == 4
+}
+
+test "a conflict says which sides differ, and how" {
+  var patches = neighbors()
+  kind = each(Difference.all)
+  match kind {
+    :endpoints => patches[1].sides[each(0, 3)].corner.place.y += 1
+    :curve => patches[1].sides[3].end_handle.x += 1
+    :colors => patches[1].sides[each(0, 3)].corner.color = 1
+  }
+
+  first = SideRef { patch: 0, side: 1 }
+  second = SideRef { patch: 1, side: 3 }
+  expect Mesh(patches) fails Conflict { first, second, difference: kind }
+}
+
+test "an edge that ends where it starts is matched by its handles" {
+  corner = Corner { place: Place { x: 0, y: 0 }, color: 0 }
+  start_handle = Place { x: 9, y: 0 }
+  petal = Edge { start: corner, start_handle, end_handle: Place { x: 0, y: 9 }, end: corner }
+  expect difference(petal, petal.reversed()) is none
+  expect difference(petal, Edge { ..petal, end_handle: start_handle }) == :curve
+}
