@@ -1,0 +1,124 @@
+// Reads the text format that README.md describes.
+import arrays
+import ./mesh { Color, Conflict, Corner, Mesh, Nanometers, Patch, Place, Side, SideRef }
+
+const white: Color = 0xffffff
+
+pub data Page { width: Nanometers, height: Nanometers, paper: Color }
+pub data Artwork { page: Page, mesh: Mesh }
+pub data Mistake { line: Int, message: Text }
+
+// A line that isn't blank, without its comment.
+type Line { number: Int, words: List<Str> }
+
+// A patch is its `patch` line, and then a `corner` line and an `edge` line for each side.
+const lines_per_patch = 9
+
+pub fn parse(text: Str) -> Artwork {
+  lines = significant_lines(text)
+  first = lines.first() else fail Mistake { line: 1, message: "the file has no `page` line" }
+  page = parse_page(first)
+  blocks = lines[1..].chunks(lines_per_patch).list()
+  if blocks.is_empty() { fail first.mistake("no patch follows the page") }
+
+  var patches = List<Patch>(), names = Set<Text>()
+  for block in blocks {
+    patch = parse_patch(block)
+    if names.has(patch.name) { fail block[0].mistake("two patches are named {patch.name}") }
+    names.add(patch.name)
+    patches.push(patch)
+  }
+
+  Artwork { page, mesh: Mesh(patches) catch conflict { fail explain(conflict, blocks) } }
+}
+
+fn significant_lines(text: Str) -> List<Line> {
+  var lines = List<Line>()
+  for index, line in text.lines() {
+    words = line.cut_text("//").0.words().list()
+    if not words.is_empty() { lines.push(Line { number: index + 1, words }) }
+  }
+
+  lines
+}
+
+fn explain(conflict: Conflict, blocks: [[Line]]) -> Mistake {
+  (first_name, first) = find_side(conflict.first, blocks)
+  (second_name, second) = find_side(conflict.second, blocks)
+  second.mistake(
+    "patches {first_name} (line {first.number}) and {second_name} share edge {second.words[1]} "
+      + "but disagree on {conflict.difference.words}"
+  )
+}
+
+// Returns the patch's name, and the side's `edge` line.
+fn find_side(at: SideRef, blocks: [[Line]]) -> (Str, read Line) {
+  block = blocks[at.patch]
+  (block[0].words[1], block[2 + 2 * at.side])
+}
+
+fn parse_page(line: Line) -> Page {
+  (width, height, paper) = match line.words {
+    ["page", width, height] => (width, height, white)
+    ["page", width, height, paper] => (width, height, line.color(paper))
+    else => fail line.mistake("expected `page WIDTH HEIGHT` or `page WIDTH HEIGHT #RRGGBB`")
+  }
+
+  page = Page { width: line.length(width), height: line.length(height), paper }
+  if page.width <= 0 or page.height <= 0 { fail line.mistake("the page's size must be above 0") }
+  page
+}
+
+fn parse_patch(block: [Line]) -> Patch {
+  ["patch", name] = block[0].words else fail block[0].mistake("expected `patch NAME`")
+  if block.size < lines_per_patch or block[1..].any(line => line.words[0] == "patch") {
+    fail block[0].mistake("patch {name} needs four corners, each followed by an edge")
+  }
+
+  corners = arrays.map([1, 3, 5, 7], at => parse_corner(block[at]))
+  sides =
+    arrays.map([0, 1, 2, 3], i => parse_side(block[2 + 2 * i], corners[i], corners[(i + 1) % 4]))
+  Patch { name, sides }
+}
+
+fn parse_corner(line: Line) -> Corner {
+  ["corner", x, y, color] = line.words else fail line.mistake("expected `corner X Y #RRGGBB`")
+  Corner { place: line.place(x, y), color: line.color(color) }
+}
+
+fn parse_side(line: Line, corner: Corner, next: Corner) -> Side {
+  (start_handle, end_handle) = match line.words {
+    ["edge", _] => (third_toward(corner.place, next.place), third_toward(next.place, corner.place))
+    ["edge", _, x1, y1, x2, y2] => (line.place(x1, y1), line.place(x2, y2))
+    else => fail line.mistake("expected `edge NAME` or `edge NAME X1 Y1 X2 Y2`")
+  }
+
+  Side { corner, edge_name: line.words[1], start_handle, end_handle }
+}
+
+// The handle of a straight edge.
+fn third_toward(from: Place, to: Place) -> Place {
+  Place { x: (2 * from.x + to.x) / 3, y: (2 * from.y + to.y) / 3 }
+}
+
+fn Line.place(self, x: Str, y: Str) -> Place { Place { x: @length(x), y: @length(y) } }
+
+fn Line.length(self, word: Str) -> Nanometers {
+  to_nanometers(word) else fail @mistake("expected a number from -1000000 to 1000000, not {word}")
+}
+
+fn to_nanometers(millimeters: Str) -> Nanometers? {
+  Nanometers.of(try (try millimeters.to_float() * 1e6).round().to_int())
+}
+
+fn Line.color(self, word: Str) -> Color {
+  to_color(word) else fail @mistake("expected a color such as #ff8800, not {word}")
+}
+
+fn to_color(word: Str) -> Color? {
+  digits = try word.strip_prefix("#")
+  if digits.size != 6 { return none }
+  Color.of(try digits.parse_digits(16))
+}
+
+fn Line.mistake(self, take message: Text) -> Mistake { Mistake { line: @number, message } }
