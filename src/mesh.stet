@@ -13,6 +13,10 @@ pub data Corner { place: Place, color: Color }
 // A cubic Bézier curve with a color at each end.
 pub data Edge { start: Corner, start_handle: Place, end_handle: Place, end: Corner }
 
+pub Place is Ordered
+pub Corner is Ordered
+pub Edge is Ordered
+
 pub fn Edge.reversed(self) -> Edge {
   Edge { start: @end, start_handle: @end_handle, end_handle: @start_handle, end: @start }
 }

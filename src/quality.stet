@@ -1,0 +1,20 @@
+// How finely patches are split.
+import shading { Rgb }
+
+// Parameters are halved at each level, and an F64 has digits to spare after this many.
+pub type Depth = Int where 0 <= it <= 30
+
+pub data Settings { pixels_per_nanometer: F64, max_depth: Depth }
+
+// How far a piece may stray from the true patch, in pixels.
+pub const flatness = 0.1
+
+// A piece's sides are held to less, which leaves room for the piece to bulge between them.
+pub const side_flatness = flatness / 2
+
+// How much a piece's corners may differ in any channel, in sRGB levels.
+pub const color_step: F32 = 8
+
+pub fn is_small_step(from_levels: Rgb, to_levels: Rgb) -> Bool {
+  (to_levels - from_levels).opaque().xyz().max_abs_component() <= color_step
+}

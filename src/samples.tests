@@ -1,0 +1,31 @@
+// Shapes for the tests of several modules.
+import random { Rng }
+import ./mesh { Corner, Edge, Place }
+import ./quality { Depth, Settings }
+
+// At this scale, a millimeter is a pixel.
+pub fn settings(max_depth: Depth = 24) -> Settings {
+  Settings { pixels_per_nanometer: 1e-6, max_depth }
+}
+
+pub fn place(x: Int, y: Int) -> Place { Place { x: x * 1_000_000, y: y * 1_000_000 } }
+
+// Somewhere in a square of 40 mm. Half are on a coarse grid, so that places often coincide.
+pub fn random_place(edit rng: Rng) -> Place {
+  if rng.chance(0.5) { return place(20 * rng.below(3), 20 * rng.below(3)) }
+  Place { x: rng.below(40_000_000), y: rng.below(40_000_000) }
+}
+
+pub fn random_corner(edit rng: Rng) -> Corner {
+  color = if rng.chance(0.3) { 0 } else { u32(rng.below(1 << 24)) }
+  Corner { place: random_place(edit rng), color }
+}
+
+pub fn random_edge(edit rng: Rng) -> Edge {
+  Edge {
+    start: random_corner(edit rng),
+    start_handle: random_place(edit rng),
+    end_handle: random_place(edit rng),
+    end: random_corner(edit rng),
+  }
+}
