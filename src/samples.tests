@@ -1,6 +1,7 @@
 // Shapes for the tests of several modules.
+import arrays
 import random { Rng }
-import ./mesh { Corner, Edge, Place }
+import ./mesh { Corner, Edge, Patch, Place, Side }
 import ./quality { Depth, Settings }
 
 // At this scale, a millimeter is a pixel.
@@ -27,5 +28,22 @@ pub fn random_edge(edit rng: Rng) -> Edge {
     start_handle: random_place(edit rng),
     end_handle: random_place(edit rng),
     end: random_corner(edit rng),
+  }
+}
+
+// Most of these cross themselves, and many have an edge or two that shrink to a point.
+pub fn random_patch(edit rng: Rng) -> Patch {
+  Patch {
+    name: "random",
+    sides: arrays.map(["a", "b", "c", "d"], name => random_side(edit rng, name)),
+  }
+}
+
+fn random_side(edit rng: Rng, edge_name: Str) -> Side {
+  Side {
+    corner: random_corner(edit rng),
+    edge_name,
+    start_handle: random_place(edit rng),
+    end_handle: random_place(edit rng),
   }
 }
