@@ -9,8 +9,13 @@ pub data Settings { pixels_per_nanometer: F64, max_depth: Depth }
 // How far a piece may stray from the true patch, in pixels.
 pub const flatness = 0.1
 
+// How far a piece's color may stray, in linear light. That's one sRGB level near black, where the
+// levels are closest, and less than a fifth of one in the middle tones.
+pub const evenness = 1 / (255 * 12.92)
+
 // A piece's sides are held to less, which leaves room for the piece to bulge between them.
 pub const side_flatness = flatness / 2
+pub const side_evenness = evenness / 2
 
 // How much a piece's corners may differ in any channel, in sRGB levels.
 pub const color_step: F32 = 8

@@ -1,0 +1,77 @@
+import random
+import ./curve { Curve }
+import ./reader
+import ./samples { settings }
+
+fn all_pieces(patch: Patch, max_depth: Depth) -> List<Piece> {
+  Splitter(patch, settings(max_depth)).pieces(_ => true)
+}
+
+// A square of 30 mm, with the given handles on its bottom edge and color at its third corner.
+fn square(handles: Str, color: Str) -> Patch {
+  text = "page 30 30\npatch p\ncorner 0 0 #000000\nedge a\ncorner 30 0 #000000\nedge b\n"
+    + "corner 30 30 {color}\nedge c {handles}\ncorner 0 30 #000000\nedge d"
+  reader.parse(text).mesh.patches[0]
+}
+
+// Every number in a point, exactly. Adding 0 turns -0 into 0.
+type Exact = [u64; 5]
+
+fn exact(point: Point) -> Exact {
+  arrays.map(
+    [point.at.x, point.at.y, point.light.x, point.light.y, point.light.z],
+    x => (x + 0).bits(),
+  )
+}
+
+// Counts how often each line is walked, less how often it's walked the other way.
+fn walk(edit lines: Map<(Exact, Exact), Int>, from: Point, to: Point) {
+  lines.get_or_insert((exact(from), exact(to)), 0) += 1
+  lines.get_or_insert((exact(to), exact(from)), 0) -= 1
+}
+
+test "a flat patch of one color is two triangles" {
+  expect all_pieces(square("", "#000000"), 24).size == 2
+}
+
+test "pieces get fine even beside an edge that isn't split at all" {
+  patch = each(square("20 90 10 -30", "#000000"), square("", "#ffffff"))
+  expect Seam(patch.edge(0), settings()).cuts.is_empty()
+  expect all_pieces(patch, 24).all(piece => piece.is_fine())
+}
+
+test "a piece that isn't fine is at the depth limit" (seed: Int, max_depth: Depth) {
+  var rng = random.new(seed)
+  pieces = all_pieces(samples.random_patch(edit rng), max_depth)
+  expect pieces.all(piece => piece.is_fine() or piece.depth == max_depth)
+  area = pieces.sum(piece => {
+    [a, b, c] = piece.corners
+    (b.uv - a.uv).cross(c.uv - a.uv).abs() / 2
+  })
+
+  expect (area - 1).abs() < 1e-9
+}
+
+// A side that no neighbor walks back along is a crack, unless it's a step of an edge's own list.
+test "the pieces fit together exactly, and their outline is the edges' cuts" (seed: Int) {
+  var rng = random.new(seed)
+  patch = samples.random_patch(edit rng)
+  max_depth: Depth = rng.choice([0, 1, 2, 3, 4, 5, 6, 24]) else panic("there are choices")
+  var lines = Map<(Exact, Exact), Int>()
+  for piece in all_pieces(patch, max_depth) {
+    for i in 0..3 {
+      walk(edit lines, piece.corners[i].point, piece.corners[(i + 1) % 3].point)
+    }
+  }
+
+  for index in 0..4 {
+    edge = patch.edge(index)
+    seam = Seam(edge, settings(max_depth))
+    curve = Curve(if seam.is_reversed { edge.reversed() } else { edge }, 1e-6)
+    var stops = ([0.0] + seam.cuts + [1.0]).map(t => curve.at(t))
+    if seam.is_reversed { stops.reverse() }
+    for i in 1..stops.size { walk(edit lines, stops[i], stops[i - 1]) }
+  }
+
+  expect lines.all((_, count) => count == 0)
+}
