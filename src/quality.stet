@@ -2,7 +2,7 @@
 import shading { Rgb }
 
 // Parameters are halved at each level, and an F64 has digits to spare after this many.
-pub type Depth = Int where 0 <= it <= 30
+pub type Depth = Int where 0 <= it <= 30, "must be from 0 to 30"
 
 pub data Settings { pixels_per_nanometer: F64, max_depth: Depth }
 

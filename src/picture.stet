@@ -1,0 +1,66 @@
+// Renders a page as a PPM, a few bands at a time, so that memory doesn't grow with its height.
+import parallel
+import ./band { Band }
+import ./mesh { Color, Nanometers }
+import ./pieces { Splitter }
+import ./quality { Depth, Settings }
+import ./reader { Artwork }
+
+// Up to here, the furthest point that a file can name is still placed to a millionth of a pixel.
+pub type Dpi = Int where 1 <= it <= 100_000, "must be from 1 to 100000"
+
+// A band holds at least one row, so this bounds its memory.
+pub const max_side = 1_000_000
+type Extent = Int where 1 <= it <= max_side
+
+const nanometers_per_inch = 25_400_000
+const max_band_rows = 64
+const max_band_pixels = 1 << 20
+const bands_at_once = 16
+
+pub data BadSize { width: Int, height: Int }
+
+pub type Picture {
+  pub readonly width: Extent,
+  pub readonly height: Extent,
+  paper: Color,
+  patches: List<Splitter>,
+}
+
+pub fn Picture.new(artwork: Artwork, dpi: Dpi, max_depth: Depth) -> Picture {
+  size = BadSize {
+    width: pixels_in(artwork.page.width, dpi),
+    height: pixels_in(artwork.page.height, dpi),
+  }
+
+  width = Extent.of(size.width) else fail size
+  height = Extent.of(size.height) else fail size
+  settings = Settings { pixels_per_nanometer: F64(dpi) / F64(nanometers_per_inch), max_depth }
+  patches = parallel.map(artwork.mesh.patches, patch => Splitter(patch, settings))
+  Picture { width, height, paper: artwork.page.paper, patches }
+}
+
+// Counts the pixels whose centers are on the page.
+fn pixels_in(length: Nanometers, dpi: Dpi) -> Int {
+  (length * dpi + nanometers_per_inch / 2) / nanometers_per_inch
+}
+
+pub fn Picture.write_ppm<E>(self, add: fn([u8]) fails E) {
+  add("P6\n{@width} {@height}\n255\n")
+  rows = min(max_band_pixels / @width, max_band_rows)
+  tops = List.filled_by(@height.ceil_div(rows), index => index * rows)
+  for group in tops.chunks(bands_at_once) {
+    for bytes in parallel.map(group, top => @render_rows(top, min(top + rows, @height))) {
+      add(bytes)
+    }
+  }
+}
+
+fn Picture.render_rows(self, top: Size, bottom: Size) -> List<u8> {
+  var band = Band(@width, top, bottom, @paper)
+  for index, patch in @patches {
+    for piece in patch.pieces(piece => band.is_near(piece)) { band.paint(piece, index + 1) }
+  }
+
+  band.to_bytes()
+}
