@@ -5,24 +5,34 @@
 // patch is nearer. That's what paints every center inside the true mesh, and not just inside the
 // triangles.
 import shading { Rgb }
-import vectors { Vec2 }
-import ./curve { Point }
+import vectors { Vec2, Vec3 }
 import ./mesh { Color }
 import ./pieces { Piece }
 import ./quality
+import ./surface { Uv }
 
 // Covers rounding, in pixels.
 const spare_reach = 1.0 / 1024
 
 // The paper is layer 0, and each patch has a layer of its own. `gap` is how far the pixel's center
 // is from the piece that painted it.
-type Pixel { color: Rgb, layer: Size, gap: F32 }
+type Pixel { color: Rgb, layer: Size, gap: F32, height: F32 }
+
+// Where a patch folds over itself, the higher part is on top. Left to the order of the pieces, a
+// fold would be a patchwork of both. Both parameters count, so that a fold along either isn't a
+// tie.
+fn height_at(uv: Uv) -> F32 { F32(uv.y + uv.x / 8) }
+
+fn Pixel.covers(self, below: Pixel) -> Bool {
+  if @layer != below.layer { return @layer > below.layer }
+  if @gap != below.gap { @gap < below.gap } else { @height > below.height }
+}
 
 pub type Band { width: Size, top: Size, bottom: Size, pixels: List<Pixel> }
 
 // The rows `top..bottom`, unpainted.
 pub fn Band.new(width: Size, top: Size, bottom: Size, paper: Color) -> Band {
-  bare = Pixel { color: shading.srgb(paper), layer: 0, gap: 0 }
+  bare = Pixel { color: shading.srgb(paper), layer: 0, gap: 0, height: 0 }
   Band { width, top, bottom, pixels: List.filled(width * (bottom - top), bare) }
 }
 
@@ -48,10 +58,9 @@ pub fn Band.is_near(self, piece: Piece) -> Bool {
   left < right and top < bottom
 }
 
-// Layers have to be painted in rising order.
 pub fn Band.paint(edit self, piece: Piece, layer: Size) {
   [a, b, c] = piece.corners
-  triangle = Triangle { a: a.point, b: b.point, c: c.point }
+  triangle = Triangle { a: a.point.at, b: b.point.at, c: c.point.at }
   reach = reach_of(piece)
   highest = min(min(a.point.at.y, b.point.at.y), c.point.at.y)
   lowest = max(max(a.point.at.y, b.point.at.y), c.point.at.y)
@@ -61,12 +70,13 @@ pub fn Band.paint(edit self, piece: Piece, layer: Size) {
     (from, to) = triangle.extent_between(y - reach, y + reach)
     (left, right) = centers_between(from - reach, to + reach, 0, @width)
     for column in left..right {
-      center = vectors.vec2(F64(column) + 0.5, y)
-      (point, gap) = triangle.nearest(center)
+      (shares, gap) = triangle.nearest(vectors.vec2(F64(column) + 0.5, y))
+      if gap > reach { continue }
+      point = a.point * shares.x + b.point * shares.y + c.point * shares.z
+      uv = a.uv * shares.x + b.uv * shares.y + c.uv * shares.z
+      painted = Pixel { color: point.color(), layer, gap: F32(gap), height: height_at(uv) }
       edit pixel = @pixels[(row - @top) * @width + column]
-      if gap <= reach and (pixel.layer != layer or F32(gap) < pixel.gap) {
-        pixel = Pixel { color: point.color(), layer, gap: F32(gap) }
-      }
+      if painted.covers(pixel) { pixel = painted }
     }
   }
 }
@@ -82,12 +92,12 @@ pub fn Band.to_bytes(self) -> List<u8> {
   bytes
 }
 
-type Triangle { a: Point, b: Point, c: Point }
+type Triangle { a: Vec2<F64>, b: Vec2<F64>, c: Vec2<F64> }
 
 // Returns the least and the greatest x of the part between two heights.
 fn Triangle.extent_between(self, top: F64, bottom: F64) -> (F64, F64) {
   var least = F64.infinity(), greatest = -F64.infinity()
-  for (p, q) in [(@a.at, @b.at), (@b.at, @c.at), (@c.at, @a.at)] {
+  for (p, q) in [(@a, @b), (@b, @c), (@c, @a)] {
     (upper, lower) = if p.y <= q.y { (p, q) } else { (q, p) }
     if lower.y < top or upper.y > bottom { continue }
     entry = if upper.y < top { x_at(upper, lower, top) } else { upper.x }
@@ -101,29 +111,29 @@ fn Triangle.extent_between(self, top: F64, bottom: F64) -> (F64, F64) {
 
 fn x_at(p: Vec2<F64>, q: Vec2<F64>, y: F64) -> F64 { p.x + (q.x - p.x) * ((y - p.y) / (q.y - p.y)) }
 
-// Returns the triangle's nearest point to `target`, and its distance, which is 0 inside.
-fn Triangle.nearest(self, target: Vec2<F64>) -> (Point, F64) {
-  (a, b, c) = (@a.at - target, @b.at - target, @c.at - target)
-  weights = vectors.vec3(b.cross(c), c.cross(a), a.cross(b))
-  total = weights.x + weights.y + weights.z
+// Finds the triangle's nearest point to `target`. Returns each corner's share in that point, and
+// its distance, which is 0 inside.
+fn Triangle.nearest(self, target: Vec2<F64>) -> (Vec3<F64>, F64) {
+  (a, b, c) = (@a - target, @b - target, @c - target)
+  areas = vectors.vec3(b.cross(c), c.cross(a), a.cross(b))
+  total = areas.x + areas.y + areas.z
   if total != 0 {
-    shares = weights * (1 / total)
-    if shares.x >= 0 and shares.y >= 0 and shares.z >= 0 {
-      return (@a * shares.x + @b * shares.y + @c * shares.z, 0)
-    }
+    shares = areas * (1 / total)
+    if shares.x >= 0 and shares.y >= 0 and shares.z >= 0 { return (shares, 0) }
   }
 
-  var best = @a
-  for (p, q) in [(@a, @b), (@b, @c), (@c, @a)] {
-    point = nearest_on_side(p, q, target)
-    if (point.at - target).length_squared() < (best.at - target).length_squared() { best = point }
-  }
-
-  (best, (best.at - target).length())
+  (ab, ab_gap) = nearest_to_origin(a, b)
+  (bc, bc_gap) = nearest_to_origin(b, c)
+  (ca, ca_gap) = nearest_to_origin(c, a)
+  if ab_gap <= bc_gap and ab_gap <= ca_gap { return (vectors.vec3(1 - ab, ab, 0), ab_gap) }
+  if bc_gap <= ca_gap { return (vectors.vec3(0, 1 - bc, bc), bc_gap) }
+  (vectors.vec3(ca, 0, 1 - ca), ca_gap)
 }
 
-fn nearest_on_side(p: Point, q: Point, target: Vec2<F64>) -> Point {
-  side = q.at - p.at
-  if side.length_squared() == 0 { return p }
-  p.mix(q, ((target - p.at).dot(side) / side.length_squared()).clamp(0, 1))
+// Returns how far along a side its nearest point is, from 0 to 1, and that point's distance.
+fn nearest_to_origin(from: Vec2<F64>, to: Vec2<F64>) -> (F64, F64) {
+  side = to - from
+  if side.length_squared() == 0 { return (0, from.length()) }
+  along = (-from.dot(side) / side.length_squared()).clamp(0, 1)
+  (along, (from + side * along).length())
 }

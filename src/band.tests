@@ -1,4 +1,5 @@
 import arrays
+import ./curve { Point }
 import ./pieces { Vertex }
 import ./surface { Deviation }
 
@@ -47,6 +48,17 @@ test "spread paint covers an earlier patch, but not a nearer piece of its own" {
   band.paint(beside, 1)
   expect band.to_bytes() == [0, 0, 0]
   band.paint(beside, 2)
+  expect band.to_bytes() == [255, 0, 0]
+}
+
+test "in a fold, the higher piece is on top, whichever is painted first" {
+  lower = piece([(0, 0), (2, 0), (0, 2)])
+  var upper = piece([(0, 0), (0, 2), (2, 0)], lights: [1, 1, 1])
+  uv = each(vectors.vec2(0.0, 0.5), vectors.vec2(0.5, 0.0))
+  for edit corner in upper.corners { corner.uv = uv }
+
+  var band = Band(1, 0, 1, 0xffffff)
+  for drawn in each([lower, upper], [upper, lower]) { band.paint(drawn, 1) }
   expect band.to_bytes() == [255, 0, 0]
 }
 
