@@ -13,9 +13,10 @@ import ./surface { Uv }
 
 // Covers rounding, in pixels.
 const spare_reach = 1.0 / 1024
+const fine_reach = quality.flatness + spare_reach
 
-// The paper is layer 0, and each patch has a layer of its own. `gap` is how far the pixel's center
-// is from the piece that painted it.
+// `layer` is the position of the patch that painted the pixel, and `gap` is how far the pixel's
+// center is from that piece. On bare paper, it's infinite.
 type Pixel { color: Rgb, layer: Size, gap: F32, height: F32 }
 
 // Where a patch folds over itself, the higher part is on top. Left to the order of the pieces, a
@@ -23,8 +24,12 @@ type Pixel { color: Rgb, layer: Size, gap: F32, height: F32 }
 // tie.
 fn height_at(uv: Uv) -> F32 { F32(uv.y + uv.x / 8) }
 
+// A later patch covers an earlier one out to a fine piece's reach, so that nothing shows through
+// between two that only touch. A coarse piece reaches further, and there it would overrun its
+// neighbor and leave a jump in color, so the nearer piece wins.
 fn Pixel.covers(self, below: Pixel) -> Bool {
-  if @layer != below.layer { return @layer > below.layer }
+  are_both_close = max(@gap, below.gap) <= F32(fine_reach)
+  if are_both_close and @layer != below.layer { return @layer > below.layer }
   if @gap != below.gap { @gap < below.gap } else { @height > below.height }
 }
 
@@ -32,7 +37,7 @@ pub type Band { width: Size, top: Size, bottom: Size, pixels: List<Pixel> }
 
 // The rows `top..bottom`, unpainted.
 pub fn Band.new(width: Size, top: Size, bottom: Size, paper: Color) -> Band {
-  bare = Pixel { color: shading.srgb(paper), layer: 0, gap: 0, height: 0 }
+  bare = Pixel { color: shading.srgb(paper), layer: 0, gap: F32.infinity(), height: 0 }
   Band { width, top, bottom, pixels: List.filled(width * (bottom - top), bare) }
 }
 

@@ -51,6 +51,13 @@ test "spread paint covers an earlier patch, but not a nearer piece of its own" {
   expect band.to_bytes() == [255, 0, 0]
 }
 
+test "a coarse piece doesn't spread over its neighbor" {
+  var band = Band(2, 0, 1, 0xffffff)
+  band.paint(piece([(0, 0), (1, 0), (0.5, 2)]), 1)
+  band.paint(piece([(1, 0), (1, 1), (1.2, 0)], lights: [1, 1, 1], distance: 3), 2)
+  expect band.to_bytes() == [0, 0, 0, 255, 0, 0]
+}
+
 test "in a fold, the higher piece is on top, whichever is painted first" {
   lower = piece([(0, 0), (2, 0), (0, 2)])
   var upper = piece([(0, 0), (0, 2), (2, 0)], lights: [1, 1, 1])

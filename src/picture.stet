@@ -59,7 +59,7 @@ pub fn Picture.write_ppm<E>(self, add: fn([u8]) fails E) {
 fn Picture.render_rows(self, top: Size, bottom: Size) -> List<u8> {
   var band = Band(@width, top, bottom, @paper)
   for index, patch in @patches {
-    for piece in patch.pieces(piece => band.is_near(piece)) { band.paint(piece, index + 1) }
+    for piece in patch.pieces(piece => band.is_near(piece)) { band.paint(piece, index) }
   }
 
   band.to_bytes()
