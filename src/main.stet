@@ -3,7 +3,7 @@ import io
 import system
 import ./picture { Dpi, Picture }
 import ./quality { Depth }
-import ./reader
+import ./reader { Artwork }
 
 // Renders a gradient mesh of Coons patches as a PPM picture.
 data Options {
@@ -23,34 +23,47 @@ table Problem  | exit_code: u8 {
 
 type Failure { problem: Problem, message: Text }
 
-fn load(options: Options) -> Picture {
+fn read_artwork(options: Options) -> Artwork {
   text = io.read_text(options.file.path()) catch e {
     problem: Problem = if e.reason is :not_utf8 { :bad_mesh } else { :cannot_start }
     fail Failure { problem, message: "{e}" }
   }
 
-  artwork = reader.parse(text) catch e {
+  reader.parse(text) catch e {
     fail Failure { problem: :bad_mesh, message: "{options.file.text()}:{e.line}: {e.message}" }
-  }
-
-  Picture(artwork, options.dpi, options.max_depth) catch size {
-    message = "the picture would be {size.width} by {size.height} pixels, "
-      + "and each side must be from 1 to {picture.max_side}"
-    fail Failure { problem: :cannot_start, message }
   }
 }
 
 fn run(options: Options) {
-  loaded = load(options)
-  {
-    if options.out is some(out) and io.is_same_file(options.file.path(), out.path()) {
-      fail Failure { problem: :cannot_start, message: "--out would overwrite the mesh" }
-    }
+  artwork = read_artwork(options)
+  page = Picture(artwork, options.dpi, options.max_depth) catch size {
+    message = "the picture would be {size.width} by {size.height} pixels, "
+      + "and each side must be from 1 to {picture.max_side}"
+    fail Failure { problem: :cannot_start, message }
+  }
 
-    io.save_or_print(options.out?.path(), add => loaded.write_ppm(add))
-  } catch io.Error(e) {
+  coarse_patches = write(page, options) catch io.Error(e) {
     fail Failure { problem: :lost_output, message: "couldn't write the picture: {e}" }
   }
+
+  if coarse_patches is [first, ..] {
+    name = artwork.mesh.patches[first].name
+    count = coarse_patches.size.with_noun("patch", "patches")
+    io.print_error(
+      "coons: warning: --max-depth {options.max_depth} left {count} coarse, starting with {name}"
+    )
+  }
+}
+
+// Returns the positions of the patches that were left coarse.
+fn write(page: Picture, options: Options) -> List<Int> {
+  if options.out is some(out) and io.is_same_file(options.file.path(), out.path()) {
+    fail Failure { problem: :cannot_start, message: "--out would overwrite the mesh" }
+  }
+
+  var coarse_patches = List<Int>()
+  io.save_or_print(options.out?.path(), add => coarse_patches = page.write_ppm(add))
+  coarse_patches
 }
 
 fn main() -> u8 {

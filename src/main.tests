@@ -43,6 +43,15 @@ test "prints or saves the picture" with scenarios {
   })
 }
 
+test "the operator is warned if the depth limit leaves a patch coarse" with scenarios {
+  with_tool(() => {
+    write_file("bent", tiles.replace("edge e", "edge e 60 8 60 17"))
+    expect run_command("bent -r 10 -o out") == CommandResult {}
+    stderr = "coons: warning: --max-depth 1 left 1 patch coarse, starting with east\n"
+    expect run_command("bent -r 10 -o out --max-depth 1") == CommandResult { stderr }
+  })
+}
+
 test "a file whose patches disagree is rejected, and nothing is saved" with scenarios {
   with_tool(() => {
     write_file("bad", tiles.replace("25.40 0", "25.5 0"))

@@ -45,22 +45,31 @@ fn pixels_in(length: Nanometers, dpi: Dpi) -> Int {
   (length * dpi + nanometers_per_inch / 2) / nanometers_per_inch
 }
 
-pub fn Picture.write_ppm<E>(self, add: fn([u8]) fails E) {
+// Returns the positions of the patches that the depth limit left coarse somewhere in the picture.
+pub fn Picture.write_ppm<E>(self, add: fn([u8]) fails E) -> List<Int> {
   add("P6\n{@width} {@height}\n255\n")
-  rows = min(max_band_pixels / @width, max_band_rows)
-  tops = List.filled_by(@height.ceil_div(rows), index => index * rows)
+  band_rows = min(max_band_pixels / @width, max_band_rows)
+  tops = List.filled_by(@height.ceil_div(band_rows), index => index * band_rows)
+  var coarse_patches = Set<Int>()
   for group in tops.chunks(bands_at_once) {
-    for bytes in parallel.map(group, top => @render_rows(top, min(top + rows, @height))) {
-      add(bytes)
+    for rows in parallel.map(group, top => @render_rows(top, min(top + band_rows, @height))) {
+      add(rows.bytes)
+      coarse_patches.extend(rows.coarse_patches)
     }
   }
+
+  coarse_patches.keys().sorted()
 }
 
-fn Picture.render_rows(self, top: Size, bottom: Size) -> List<u8> {
-  var band = Band(@width, top, bottom, @paper)
+type Rows { bytes: List<u8>, coarse_patches: List<Int> }
+
+fn Picture.render_rows(self, top: Size, bottom: Size) -> Rows {
+  var band = Band(@width, top, bottom, @paper), coarse_patches = List<Int>()
   for index, patch in @patches {
-    for piece in patch.pieces(piece => band.is_near(piece)) { band.paint(piece, index) }
+    pieces = patch.pieces(piece => band.is_near(piece))
+    for piece in pieces { band.paint(piece, index) }
+    if not pieces.all(piece => piece.is_fine()) { coarse_patches.push(index) }
   }
 
-  band.to_bytes()
+  Rows { bytes: band.to_bytes(), coarse_patches }
 }
