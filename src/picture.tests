@@ -1,0 +1,163 @@
+import arrays
+import random { Rng }
+import vectors { Vec2, vec2 }
+import ./mesh { Corner, Edge, Mesh, Patch, Place, Side }
+import ./model
+import ./reader { Page }
+import ./samples
+
+// A page of 40 mm at this resolution is two bands high.
+const dpi = 50
+const side = 79
+const pixels_per_millimeter = 50 / 25.4
+
+fn picture_of(patches: List<Patch>, max_depth: Depth, paper: Color) -> Picture {
+  page = Page { width: 40_000_000, height: 40_000_000, paper }
+  Picture(Artwork { page, mesh: Mesh(patches) }, dpi, max_depth)
+}
+
+// A pixel is painted if it's the same on black paper as on white. Otherwise it's none.
+fn render(patches: List<Patch>, max_depth: Depth = 24) -> List<[u8; 3]?> {
+  [on_black, on_white] = arrays.map([u32(0), 0xffffff], paper => {
+    var ppm = List<u8>()
+    _ = picture_of(patches, max_depth, paper).write_ppm(bytes => ppm.extend(bytes))
+    copy (ppm.strip_prefix("P6\n79 79\n255\n") else panic("the header is wrong"))
+  })
+
+  List.filled_by(side * side, i => {
+    [r, g, b] = on_black[3 * i..3 * i + 3] else panic("a pixel has three bytes")
+    if r == on_white[3 * i] { some([r, g, b]) } else { none }
+  })
+}
+
+// Visits a grid of spots on a patch. Each comes with the pixel that it's in and that pixel's
+// center, and the distance between them in pixels.
+fn for_each_spot(patch: Patch, steps: Int, visit: fn(F64, F64, Int, Vec2<F64>, F64)) {
+  for i in 0..=steps {
+    for j in 0..=steps {
+      (u, v) = (F64(i) / F64(steps), F64(j) / F64(steps))
+      at = model.position(patch, u, v) * pixels_per_millimeter
+      column = at.x.floor().to_int(0, side - 1) else continue
+      row = at.y.floor().to_int(0, side - 1) else continue
+      center = vec2(F64(column), F64(row)) + 0.5
+      visit(u, v, row * side + column, center / pixels_per_millimeter, (at - center).length())
+    }
+  }
+}
+
+// Returns how many centers were found inside.
+fn expect_inside_painted(patches: List<Patch>, pixels: List<[u8; 3]?>) -> Int {
+  var inside = Set<Int>()
+  for patch in patches {
+    for_each_spot(patch, 150, (u, v, index, center, _) => {
+      if not inside.has(index) and model.reaches(patch, center, u, v) { inside.add(index) }
+    })
+  }
+
+  for index in inside { expect pixels[index] is not none }
+  inside.size
+}
+
+fn nudged(x: Int, y: Int, edit rng: Rng) -> Place {
+  Place { x: x + rng.between(-2_000_000, 2_000_000), y: y + rng.between(-2_000_000, 2_000_000) }
+}
+
+// Two by two bent patches. Each starts at any of its corners, and goes around either way.
+fn random_grid(edit rng: Rng) -> List<Patch> {
+  corners = List.filled_by(9, i => Corner {
+    place: nudged(4_000_000 + i % 3 * 16_000_000, 4_000_000 + i / 3 * 16_000_000, edit rng),
+    color: samples.random_corner(edit rng).color,
+  })
+
+  // The handle at one corner, toward another.
+  handles = List.filled_by(81, i => {
+    (from, to) = (corners[i / 9].place, corners[i % 9].place)
+    nudged((2 * from.x + to.x) / 3, (2 * from.y + to.y) / 3, edit rng)
+  })
+
+  [0, 1, 3, 4].map(first => {
+    around = if rng.chance(0.5) { [0, 1, 4, 3] } else { [0, 3, 4, 1] }
+    turn = rng.below(4)
+    sides = arrays.map([0, 1, 2, 3], k => {
+      (from, to) = (first + around[(k + turn) % 4], first + around[(k + turn + 1) % 4])
+      Side {
+        corner: corners[from],
+        edge_name: "{min(from, to)}-{max(from, to)}",
+        start_handle: handles[9 * from + to],
+        end_handle: handles[9 * to + from],
+      }
+    })
+
+    Patch { name: "{first}", sides }
+  })
+}
+
+test "every center inside a tangled patch is painted, at any depth limit" {
+  set_time_limit(120s)
+  var rng = random.new(1), found = 0
+  for round in 0..80 {
+    patches: List<Patch> = [samples.random_patch(edit rng)]
+    found += expect_inside_painted(patches, render(patches, [0, 1, 2, 4, 24][round % 5]))
+  }
+
+  expect found > 80 * 1000
+}
+
+test "every center inside a grid is painted, at any depth limit" {
+  var rng = random.new(each(0..4))
+  patches = random_grid(edit rng)
+  expect expect_inside_painted(patches, render(patches, each(0, 2, 24))) > 3000
+}
+
+// The renderer may be off by a fifth of a pixel, and the spots are up to a tenth apart. It may also
+// be off by one level, and then rounds. A seam or a stray pixel is far outside that.
+test "each painted pixel has a color that the mesh has close to its center" {
+  set_time_limit(120s)
+  var rng = random.new(each(0..6))
+  patches = random_grid(edit rng)
+  var lowest = List.filled(side * side, [999.0; 3]), highest = List.filled(side * side, [-999.0; 3])
+  for patch in patches {
+    for_each_spot(patch, 500, (u, v, index, _, distance) => {
+      if distance > 0.27 { return }
+      for channel in 0..3 {
+        level = model.level(patch, u, v, channel)
+        lowest[index][channel] = min(lowest[index][channel], level)
+        highest[index][channel] = max(highest[index][channel], level)
+      }
+    })
+  }
+
+  for index, pixel in render(patches) {
+    levels = pixel else continue
+    for channel, level in levels {
+      expect lowest[index][channel] - 1.5 <= F64(level) <= highest[index][channel] + 1.5
+    }
+  }
+}
+
+test "nothing shows through between patches that touch without sharing edges" {
+  var rng = random.new(each(0..10))
+  var patches = random_grid(edit rng)
+  for edit patch in patches {
+    for edit own in patch.sides {
+      own.edge_name = "{patch.name} {own.edge_name}"
+      own.corner.color = u32(rng.below(1 << 16))
+    }
+  }
+
+  red = "page 1 1\npatch under\ncorner -9 -9 #ff0000\nedge a\ncorner 49 -9 #ff0000\nedge b\n"
+    + "corner 49 49 #ff0000\nedge c\ncorner -9 49 #ff0000\nedge d"
+  pixels = render(reader.parse(red).mesh.patches + patches)
+  _ = expect_inside_painted(patches, pixels.map(pixel => if pixel?.get(0) == 0 {
+    pixel
+  } else {
+    none
+  }))
+}
+
+test "the picture doesn't depend on where its bands begin" {
+  var rng = random.new(each(0..10))
+  page = picture_of([samples.random_patch(edit rng)], each(1, 24), 0xffffff)
+  by_row = List.filled_by(side, row => page.render_rows(row, row + 1).bytes)
+  expect by_row.flat_map(bytes => copy bytes) == page.render_rows(0, side).bytes
+}
