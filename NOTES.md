@@ -17,3 +17,18 @@
 5. A file in which two patches disagree about an edge that they share is rejected, and the message
    names both.
 6. The proof shows the designer's colors in the designer's places, and bare paper elsewhere.
+
+## Other rules
+- The picture holds the pixels whose centers are on the page, and the mesh is cropped to it.
+- Pixels aren't anti-aliased. One whose center is up to a fifth of a pixel outside the mesh may be
+  painted.
+- Patches that touch along edges with different names may differ in color there, and still leave no
+  gap.
+- Where a patch folds over itself, the part with the greater v + u/8 is on top. u runs from 0 to 1
+  along its first edge, and v along its second.
+- Lengths are rounded to a millionth of a millimeter before edges are compared.
+- A length is at most 1,000,000 mm either way, the resolution is a whole number up to 100,000 dpi,
+  and each side of the picture is from 1 to 1,000,000 pixels.
+- A file needs at least one patch, and no two patches may have the same name. Any number of sides may
+  share an edge, even two of one patch.
+- A saved picture replaces the old file whole or not at all, and never replaces the mesh.
