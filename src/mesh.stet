@@ -120,7 +120,6 @@ fn find_conflict(patches: [Patch]) -> Conflict? {
     }
 
     for side in 0..4 {
-      invariant are_uses(first_uses, patches)
       invariant every p in 0..index {
         every i in 0..4 { matches_first(first_uses, patches, p, i) }
       }

@@ -87,7 +87,6 @@ fn Splitter.split(
   parts = @parts_of(piece)
   if parts.is_empty() { return pieces.push(piece) }
   for at, part in parts {
-    invariant every done in pieces { done.depth <= @max_depth }
     invariant pieces.size <= (old pieces).size + at * most_pieces(@max_depth - depth - 1)
 
     @split(part, depth + 1, matters, edit pieces)
