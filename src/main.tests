@@ -66,7 +66,7 @@ test "other failures have their own exit codes" with scenarios {
     expect run_command("x -r 1") == refusal(2, "\"x\": no such file or folder")
     expect run_command("in -r 1 -o ./in") == refusal(2, "--out would overwrite the mesh")
     expect read_file("in") == tiles
-    for arguments in ["in", "in -r 0", "in -r 1 --max-depth 31", "in -r 1 --max-depth -1"] {
+    for arguments in ["in", "in -r 0", "in -r 1 --max-depth 41", "in -r 1 --max-depth -1"] {
       expect run_command(arguments).exit_code == 2
     }
 

@@ -1,8 +1,9 @@
 // How finely patches are split.
 import shading { Rgb }
 
-// Parameters are halved at each level, and an F64 has digits to spare after this many.
-pub type Depth = Int where 0 <= it <= 30, "must be from 0 to 30"
+// Beside a long straight side, each level only halves the error, so the largest patches need nearly
+// this many. An F64 parameter still has digits to spare.
+pub type Depth = Int where 0 <= it <= 40, "must be from 0 to 40"
 
 pub data Settings { pixels_per_nanometer: F64, max_depth: Depth }
 

@@ -4,8 +4,8 @@
 set -e
 
 expect_black() {
-  "$PROGRAM" "$1" --dpi "$2" --out out.ppm 2> err
-  [ ! -s err ]
+  "$PROGRAM" "$1" --dpi "$2" --max-depth 40 --out out.ppm 2> err
+  [ ! -s err ] || { cat err; exit 1; }
   [ "$(sed -n '2{p;q;}' out.ppm)" = "$3 $4" ]
   [ "$(tail -n +4 out.ppm | wc -c)" -eq $(($3 * $4 * 3)) ]
   [ "$(tail -n +4 out.ppm | tr -d '\000' | wc -c)" -eq 0 ]
