@@ -1,15 +1,15 @@
-import arrays
 import ./curve { Point }
 import ./pieces { Vertex }
 import ./surface { Deviation }
 
 fn piece(places: [(F64, F64); 3], lights: [F64; 3] = [0, 0, 0], distance: F64 = 0) -> Piece {
-  corners = arrays.map([0, 1, 2], i => {
+  vertices = List.filled_by(3, i => {
     (x, y) = places[i]
     point = Point { at: vectors.vec2(x, y), light: vectors.vec3(lights[i], 0, 0) }
     Vertex { uv: Vec2.zero(), point, levels: point.levels() }
   })
 
+  corners = [vertices[0], vertices[1], vertices[2]]
   Piece { corners, depth: 0, deviation: Deviation { distance, light: 0 } }
 }
 

@@ -26,6 +26,10 @@ pub data Side { corner: Corner, edge_name: Text, start_handle: Place, end_handle
 pub type SideIndex = Int where 0 <= it < 4
 pub data Patch { name: Text, sides: [Side; 4] }
 
+pub fn per_side<T, E>(make: fn(SideIndex) -> T fails E) -> [T; 4] {
+  [make(0), make(1), make(2), make(3)]
+}
+
 pub fn Patch.edge(self, index: SideIndex) -> Edge {
   side = @sides[index]
   Edge {

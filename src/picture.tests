@@ -1,4 +1,3 @@
-import arrays
 import random { Rng }
 import vectors { Vec2, vec2 }
 import ./mesh { Corner, Edge, Mesh, Patch, Place, Side }
@@ -16,14 +15,16 @@ fn picture_of(patches: List<Patch>, max_depth: Depth, paper: Color) -> Picture {
   Picture(Artwork { page, mesh: Mesh(patches) }, dpi, max_depth)
 }
 
+fn bytes_of(page: Picture) -> List<u8> {
+  var ppm = List<u8>()
+  _ = page.write_ppm(bytes => ppm.extend(bytes))
+  copy (ppm.strip_prefix("P6\n79 79\n255\n") else panic("the header is wrong"))
+}
+
 // A pixel is painted if it's the same on black paper as on white. Otherwise it's none.
 fn render(patches: List<Patch>, max_depth: Depth = 24) -> List<[u8; 3]?> {
-  [on_black, on_white] = arrays.map([u32(0), 0xffffff], paper => {
-    var ppm = List<u8>()
-    _ = picture_of(patches, max_depth, paper).write_ppm(bytes => ppm.extend(bytes))
-    copy (ppm.strip_prefix("P6\n79 79\n255\n") else panic("the header is wrong"))
-  })
-
+  on_black = bytes_of(picture_of(patches, max_depth, 0))
+  on_white = bytes_of(picture_of(patches, max_depth, 0xffffff))
   List.filled_by(side * side, i => {
     [r, g, b] = on_black[3 * i..3 * i + 3] else panic("a pixel has three bytes")
     if r == on_white[3 * i] { some([r, g, b]) } else { none }
@@ -78,7 +79,7 @@ fn random_grid(edit rng: Rng) -> List<Patch> {
   [0, 1, 3, 4].map(first => {
     around = if rng.chance(0.5) { [0, 1, 4, 3] } else { [0, 3, 4, 1] }
     turn = rng.below(4)
-    sides = arrays.map([0, 1, 2, 3], k => {
+    sides = mesh.per_side(k => {
       (from, to) = (first + around[(k + turn) % 4], first + around[(k + turn + 1) % 4])
       Side {
         corner: corners[from],

@@ -3,7 +3,6 @@
 // It's sides that are split, and a triangle follows its sides. Whether a side is split depends only
 // on its two ends, or on the patch's border, only on that edge's Seam. So the two triangles along a
 // side always do the same, and no crack opens between a fine piece and a coarse one.
-import arrays
 import shading { Rgb }
 import vectors
 import ./curve { Point }
@@ -39,7 +38,7 @@ pub fn Splitter.new(patch: Patch, settings: Settings) -> Splitter {
 
   Splitter {
     surface: Surface(patch, settings.pixels_per_nanometer),
-    seams: arrays.map([0, 1, 2, 3], index => Seam(patch.edge(index), settings)),
+    seams: mesh.per_side(index => Seam(patch.edge(index), settings)),
     max_depth: settings.max_depth,
   }
 }

@@ -15,13 +15,10 @@ fn square(handles: Str, color: Str) -> Patch {
 }
 
 // Every number in a point, exactly. Adding 0 turns -0 into 0.
-type Exact = [u64; 5]
+type Exact = List<u64>
 
 fn exact(point: Point) -> Exact {
-  arrays.map(
-    [point.at.x, point.at.y, point.light.x, point.light.y, point.light.z],
-    x => (x + 0).bits(),
-  )
+  [point.at.x, point.at.y, point.light.x, point.light.y, point.light.z].map(x => (x + 0).bits())
 }
 
 // Counts how often each line is walked, less how often it's walked the other way.

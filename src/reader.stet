@@ -1,5 +1,4 @@
 // Reads the text format that README.md describes.
-import arrays
 import ./mesh { Color, Conflict, Corner, Mesh, Nanometers, Patch, Place, Side, SideRef }
 
 const white: Color = 0xffffff
@@ -75,9 +74,8 @@ fn parse_patch(block: [Line]) -> Patch {
     fail block[0].mistake("patch {name} needs four corners, each followed by an edge")
   }
 
-  corners = arrays.map([1, 3, 5, 7], at => parse_corner(block[at]))
-  sides =
-    arrays.map([0, 1, 2, 3], i => parse_side(block[2 + 2 * i], corners[i], corners[(i + 1) % 4]))
+  corners = mesh.per_side(i => parse_corner(block[1 + 2 * i]))
+  sides = mesh.per_side(i => parse_side(block[2 + 2 * i], corners[i], corners[(i + 1) % 4]))
   Patch { name, sides }
 }
 

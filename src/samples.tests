@@ -1,5 +1,4 @@
 // Shapes for the tests of several modules.
-import arrays
 import random { Rng }
 import ./mesh { Corner, Edge, Patch, Place, Side }
 import ./quality { Depth, Settings }
@@ -33,10 +32,7 @@ pub fn random_edge(edit rng: Rng) -> Edge {
 
 // Most of these cross themselves, and many have an edge or two that shrink to a point.
 pub fn random_patch(edit rng: Rng) -> Patch {
-  Patch {
-    name: "random",
-    sides: arrays.map(["a", "b", "c", "d"], name => random_side(edit rng, name)),
-  }
+  Patch { name: "random", sides: mesh.per_side(index => random_side(edit rng, "{index}")) }
 }
 
 fn random_side(edit rng: Rng, edge_name: Str) -> Side {

@@ -1,4 +1,3 @@
-import arrays
 import random
 import ./samples
 
@@ -18,7 +17,8 @@ test "no triangle strays further than its bound" (seed: Int) {
   for _ in 0..50 {
     size = vectors.vec2(rng.float().powi(3), rng.float().powi(3))
     origin = vectors.vec2(rng.float(), rng.float()) * (1 - size)
-    [a, b, c] = arrays.map([0, 1, 2], _ => origin + size * vectors.vec2(rng.float(), rng.float()))
+    spots = List.filled_by(3, _ => origin + size * vectors.vec2(rng.float(), rng.float()))
+    (a, b, c) = (spots[0], spots[1], spots[2])
     bound = surface.deviation(a.min(b).min(c), a.max(b).max(c))
 
     s = rng.float()
