@@ -162,3 +162,53 @@ test "the picture doesn't depend on where its bands begin" {
   by_row = List.filled_by(side, row => page.render_rows(row, row + 1).bytes)
   expect by_row.flat_map(bytes => copy bytes) == page.render_rows(0, side).bytes
 }
+
+// A rectangle of one color, whose sides are given in pixels at 254 dpi.
+fn tile(name: Str, left: Int, top: Int, right: Int, bottom: Int, color: Color) -> Patch {
+  places = [(left, top), (right, top), (right, bottom), (left, bottom)].map(((x, y)) => Place {
+    x: x * 100_000,
+    y: y * 100_000,
+  })
+
+  sides = mesh.per_side(i => Side {
+    corner: Corner { place: places[i], color },
+    edge_name: "{name} {i}",
+    start_handle: samples.third_toward(places[i], places[(i + 1) % 4]),
+    end_handle: samples.third_toward(places[(i + 1) % 4], places[i]),
+  })
+
+  Patch { name, sides }
+}
+
+fn picture_of_tiles(tiles: List<Patch>, width: Int, height: Int, max_depth: Depth = 24) -> Picture {
+  page = Page { width: width * 100_000, height: height * 100_000, paper: 0xffffff }
+  Picture(Artwork { page, mesh: Mesh(tiles) }, 254, max_depth)
+}
+
+// Each row has a color that spells its number. The sizes are on both sides of the end of a band,
+// and of a group of bands, and the widest picture has shorter bands than the rest.
+test "every row comes out in its place" {
+  set_time_limit(120s)
+  (width, height) = each((2, 1), (2, 64), (2, 65), (2, 1024), (2, 1025), (3, 2200), (17_000, 70))
+  stripes = List.filled_by(height, row => tile("{row}", 1, row, 2, row + 1, u32(row)))
+  var expected = concat(["P6\n{width} {height}\n255\n"])
+  for row in 0..height {
+    expected.extend([255, 255, 255, 0, u8(row / 256), u8(row % 256)])
+    expected.grow_by(3 * (width - 2), 255)
+  }
+
+  var ppm = List<u8>()
+  expect picture_of_tiles(stripes, width, height).write_ppm(bytes => ppm.extend(bytes)).is_empty()
+  expect ppm.size == expected.size
+  for at, byte in ppm { expect byte == expected[at] }
+}
+
+test "coarse patches are listed once each, in the file's order, wherever they are in the picture" {
+  var tiles = [(2190, 2200), (500, 510), (0, 10), (1000, 1100), (2300, 2310)].map(
+    ((top, bottom)) => tile("{top}", 0, top, 4, bottom, 0)
+  )
+  for index in [0, 2, 3, 4] { tiles[index].sides[0].corner.color = 0xffffff }
+
+  // The second needs no splitting, and the last is off the page.
+  expect picture_of_tiles(tiles, 4, 2200, max_depth: 1).write_ppm(_ => {}) == [0, 2, 3]
+}

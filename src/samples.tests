@@ -10,6 +10,11 @@ pub fn settings(max_depth: Depth = 24) -> Settings {
 
 pub fn place(x: Int, y: Int) -> Place { Place { x: x * 1_000_000, y: y * 1_000_000 } }
 
+// The handle of a straight edge.
+pub fn third_toward(from: Place, to: Place) -> Place {
+  Place { x: (2 * from.x + to.x) / 3, y: (2 * from.y + to.y) / 3 }
+}
+
 // Somewhere in a square of 40 mm. Half are on a coarse grid, so that places often coincide.
 pub fn random_place(edit rng: Rng) -> Place {
   if rng.chance(0.5) { return place(20 * rng.below(3), 20 * rng.below(3)) }
