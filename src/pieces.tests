@@ -1,10 +1,12 @@
 import random
 import ./curve { Curve }
+import ./model
 import ./reader
 import ./samples { settings }
 
-fn all_pieces(patch: Patch, max_depth: Depth) -> List<Piece> {
-  Splitter(patch, settings(max_depth)).pieces(_ => true)
+fn all_pieces(patch: Patch, max_depth: Depth, pixels_per_millimeter: F64 = 1) -> List<Piece> {
+  pixels_per_nanometer = pixels_per_millimeter / 1e6
+  Splitter(patch, Settings { pixels_per_nanometer, max_depth }).pieces(_ => true)
 }
 
 // A square of 30 mm, with the given handles on its bottom edge and color at its third corner.
@@ -71,4 +73,57 @@ test "the pieces fit together exactly, and their outline is the edges' cuts" (se
   }
 
   expect lines.all((_, count) => count == 0)
+}
+
+// The limits are README.md's, and the model does the measuring, so none of the renderer's own
+// constants or bounds is trusted here. A thousandth of a level is for its F32s.
+fn expect_as_fine_as_promised(piece: Piece, patch: Patch, pixels_per_millimeter: F64) {
+  [a, b, c] = piece.corners
+  for channel in 0..3 {
+    levels = piece.corners.map(corner => model.level(patch, corner.uv.x, corner.uv.y, channel))
+    for (i, j) in [(0, 1), (1, 2), (2, 0)] { expect (levels[i] - levels[j]).abs() <= 8.001 }
+  }
+
+  // The corners, the middle of each side, and a spot inside.
+  spots: [(F64, F64); 7] = [(0, 0), (1, 0), (0, 1), (0.5, 0), (0, 0.5), (1, 0.5), (0.5, 0.3)]
+  for (s, t) in spots {
+    flat = a.point.mix(b.point, s).mix(c.point, t)
+    uv = a.uv.mix(b.uv, s).mix(c.uv, t)
+    expect (flat.at - model.position(patch, uv.x, uv.y) * pixels_per_millimeter).length() <= 0.1
+    shown = flat.levels()
+    for channel, level in [shown.r, shown.g, shown.b] {
+      expect (F64(level) - model.level(patch, uv.x, uv.y, channel)).abs() <= 1.001
+    }
+  }
+}
+
+// At the coarsest resolution it's the colors that decide, and at the finest it's the shape.
+test "each piece is within a tenth of a pixel of the patch, and its corners within 8 levels" {
+  set_time_limit(120s)
+  var rng = random.new(each(0..4))
+  patch = samples.random_patch(edit rng)
+  pixels_per_millimeter = each(0.01, 1.0, 4.0)
+  for piece in all_pieces(patch, 24, pixels_per_millimeter) {
+    expect_as_fine_as_promised(piece, patch, pixels_per_millimeter)
+  }
+}
+
+// A piece that passes for fine draws no warning, so it has to be as good as any other.
+test "a piece at the depth limit passes for fine only if it is" {
+  var rng = random.new(each(0..4))
+  patch = samples.random_patch(edit rng)
+  pixels_per_millimeter = each(0.01, 1.0)
+  fine = all_pieces(patch, 5, pixels_per_millimeter).filter(piece => piece.is_fine())
+  expect not fine.is_empty()
+  for piece in fine {
+    expect_as_fine_as_promised(piece, patch, pixels_per_millimeter)
+  }
+}
+
+// Here the shape is flat and the corners are close in color, so only the blend's bulge decides.
+test "a dark blend is split until it's within a level" {
+  patch = square("", "#0000{each(1..20).hex(2)}")
+  for piece in all_pieces(patch, each(0, 24)) {
+    if piece.is_fine() { expect_as_fine_as_promised(piece, patch, 1) }
+  }
 }
