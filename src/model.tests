@@ -3,6 +3,9 @@
 import vectors { Vec2, vec2 }
 import ./mesh { Edge, Patch, Place }
 
+// A patch's parameters, u and v.
+pub type Spot = Vec2<F64>
+
 fn millimeters(place: Place) -> Vec2<F64> { vec2(F64(place.x), F64(place.y)) / 1e6 }
 
 // De Casteljau's construction.
@@ -36,17 +39,95 @@ pub fn level(patch: Patch, u: F64, v: F64, channel: Int) -> F64 {
   255 * if light <= 0.0031308 { 12.92 * light } else { 1.055 * light.pow(1 / 2.4) - 0.055 }
 }
 
-// Looks for a spot of the patch that's at `target`, by Newton's method from (u, v).
-pub fn reaches(patch: Patch, target: Vec2<F64>, u: F64, v: F64) -> Bool {
-  var spot = vec2(u, v)
+// How the position changes with u, and with v.
+fn slopes(patch: Patch, spot: Spot, here: Vec2<F64>) -> (Vec2<F64>, Vec2<F64>) {
+  by_u = (position(patch, spot.x + 1e-7, spot.y) - here) / 1e-7
+  by_v = (position(patch, spot.x, spot.y + 1e-7) - here) / 1e-7
+  (by_u, by_v)
+}
+
+// This changes at each crease, where the patch folds over.
+pub fn is_face_up(patch: Patch, spot: Spot) -> Bool {
+  (by_u, by_v) = slopes(patch, spot, position(patch, spot.x, spot.y))
+  by_u.cross(by_v) > 0
+}
+
+// Looks for a spot of the patch that's at `target`, by Newton's method.
+pub fn spot_at(patch: Patch, target: Vec2<F64>, start: Spot) -> Spot? {
+  var spot = start
   for _ in 0..12 {
     here = position(patch, spot.x, spot.y)
     miss = target - here
-    if miss.length() < 1e-9 { return 0 <= spot.x <= 1 and 0 <= spot.y <= 1 }
-    by_u = (position(patch, spot.x + 1e-7, spot.y) - here) / 1e-7
-    by_v = (position(patch, spot.x, spot.y + 1e-7) - here) / 1e-7
+    if miss.length() < 1e-9 {
+      return if 0 <= spot.x <= 1 and 0 <= spot.y <= 1 { spot } else { none }
+    }
+
+    (by_u, by_v) = slopes(patch, spot, here)
     spot += vec2(miss.cross(by_v), by_u.cross(miss)) / by_u.cross(by_v)
   }
 
-  false
+  none
+}
+
+// There's one for each layer of a fold, though this may miss some.
+pub fn spots_at(patch: Patch, target: Vec2<F64>) -> List<Spot> {
+  var spots = List<Spot>()
+  for i in 0..9 {
+    spot = spot_at(patch, target, vec2(F64(i % 3), F64(i / 3)) * 0.4 + 0.1) else continue
+    if spots.all(known => (known - spot).length() > 1e-6) { spots.push(spot) }
+  }
+
+  spots
+}
+
+// In a fold, the greater height is on top.
+pub fn height(spot: Spot) -> F64 { spot.y + spot.x / 8 }
+
+// A spot within `radius` of `target`, at `least_height` or above, whose three levels are each
+// within `tolerance` of `levels`.
+pub data Wanted {
+  target: Vec2<F64>,
+  radius: F64,
+  least_height: F64,
+  levels: [F64; 3],
+  tolerance: F64,
+}
+
+pub fn has_spot(patch: Patch, wanted: Wanted) -> Bool {
+  places = patch.sides.flat_map(side => [side.corner.place, side.start_handle, side.end_handle])
+  var span = 0.0
+  for place in places {
+    span = max(span, 2 * (millimeters(place) - millimeters(places[0])).length())
+  }
+
+  has_spot_in(patch, wanted, span, vec2(0, 0), 1)
+}
+
+// Searches a square of parameters, unless its corners rule it out. Heights and levels are most
+// extreme at a corner. No second derivative is above 12 times the span of the control points, which
+// limits how far the patch bulges between the corners.
+fn has_spot_in(patch: Patch, wanted: Wanted, span: F64, origin: Spot, size: F64) -> Bool {
+  steps = [vec2(0.0, 0.0), vec2(size, 0.0), vec2(0.0, size), vec2(size, size)]
+  corners = steps.map(step => origin + step)
+  if height(corners[3]) < wanted.least_height { return false }
+
+  offsets = corners.map(corner => position(patch, corner.x, corner.y) - wanted.target)
+  low = offsets[0].min(offsets[1]).min(offsets[2]).min(offsets[3])
+  high = offsets[0].max(offsets[1]).max(offsets[2]).max(offsets[3])
+  if low.max(-high).max(vec2(0, 0)).length() > wanted.radius + 3 * span * size * size {
+    return false
+  }
+
+  var is_origin_wanted =
+    offsets[0].length() <= wanted.radius and height(origin) >= wanted.least_height
+  for channel, shown in wanted.levels {
+    errors = corners.map(corner => level(patch, corner.x, corner.y, channel) - shown)
+    if errors.all(error => error > wanted.tolerance) { return false }
+    if errors.all(error => error < -wanted.tolerance) { return false }
+    if errors[0].abs() > wanted.tolerance { is_origin_wanted = false }
+  }
+
+  is_origin_wanted
+    or (size > 1e-15
+      and steps.any(step => has_spot_in(patch, wanted, span, origin + step / 2, size / 2)))
 }

@@ -1,4 +1,4 @@
-import random { Rng }
+import random
 import vectors { Vec2, vec2 }
 import ./mesh { Corner, Edge, Mesh, Patch, Place, Side }
 import ./model
@@ -51,46 +51,14 @@ fn expect_inside_painted(patches: List<Patch>, pixels: List<[u8; 3]?>) -> Int {
   var inside = Set<Int>()
   for patch in patches {
     for_each_spot(patch, 150, (u, v, index, center, _) => {
-      if not inside.has(index) and model.reaches(patch, center, u, v) { inside.add(index) }
+      if not inside.has(index) and model.spot_at(patch, center, vec2(u, v)) is not none {
+        inside.add(index)
+      }
     })
   }
 
   for index in inside { expect pixels[index] is not none }
   inside.size
-}
-
-fn nudged(x: Int, y: Int, edit rng: Rng) -> Place {
-  Place { x: x + rng.between(-2_000_000, 2_000_000), y: y + rng.between(-2_000_000, 2_000_000) }
-}
-
-// Two by two bent patches. Each starts at any of its corners, and goes around either way.
-fn random_grid(edit rng: Rng) -> List<Patch> {
-  corners = List.filled_by(9, i => Corner {
-    place: nudged(4_000_000 + i % 3 * 16_000_000, 4_000_000 + i / 3 * 16_000_000, edit rng),
-    color: samples.random_corner(edit rng).color,
-  })
-
-  // The handle at one corner, toward another.
-  handles = List.filled_by(81, i => {
-    (from, to) = (corners[i / 9].place, corners[i % 9].place)
-    nudged((2 * from.x + to.x) / 3, (2 * from.y + to.y) / 3, edit rng)
-  })
-
-  [0, 1, 3, 4].map(first => {
-    around = if rng.chance(0.5) { [0, 1, 4, 3] } else { [0, 3, 4, 1] }
-    turn = rng.below(4)
-    sides = mesh.per_side(k => {
-      (from, to) = (first + around[(k + turn) % 4], first + around[(k + turn + 1) % 4])
-      Side {
-        corner: corners[from],
-        edge_name: "{min(from, to)}-{max(from, to)}",
-        start_handle: handles[9 * from + to],
-        end_handle: handles[9 * to + from],
-      }
-    })
-
-    Patch { name: "{first}", sides }
-  })
 }
 
 test "every center inside a tangled patch is painted, at any depth limit" {
@@ -106,7 +74,7 @@ test "every center inside a tangled patch is painted, at any depth limit" {
 
 test "every center inside a grid is painted, at any depth limit" {
   var rng = random.new(each(0..4))
-  patches = random_grid(edit rng)
+  patches = samples.random_grid(edit rng)
   expect expect_inside_painted(patches, render(patches, each(0, 2, 24))) > 3000
 }
 
@@ -115,7 +83,7 @@ test "every center inside a grid is painted, at any depth limit" {
 test "each painted pixel has a color that the mesh has close to its center" {
   set_time_limit(120s)
   var rng = random.new(each(0..6))
-  patches = random_grid(edit rng)
+  patches = samples.random_grid(edit rng)
   var lowest = List.filled(side * side, [999.0; 3]), highest = List.filled(side * side, [-999.0; 3])
   for patch in patches {
     for_each_spot(patch, 500, (u, v, index, _, distance) => {
@@ -138,7 +106,7 @@ test "each painted pixel has a color that the mesh has close to its center" {
 
 test "nothing shows through between patches that touch without sharing edges" {
   var rng = random.new(each(0..10))
-  var patches = random_grid(edit rng)
+  var patches = samples.random_grid(edit rng)
   for edit patch in patches {
     for edit own in patch.sides {
       own.edge_name = "{patch.name} {own.edge_name}"

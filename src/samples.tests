@@ -48,3 +48,37 @@ fn random_side(edit rng: Rng, edge_name: Str) -> Side {
     end_handle: random_place(edit rng),
   }
 }
+
+fn nudged(x: Int, y: Int, edit rng: Rng) -> Place {
+  Place { x: x + rng.between(-2_000_000, 2_000_000), y: y + rng.between(-2_000_000, 2_000_000) }
+}
+
+// Two by two bent patches. Each starts at any of its corners, and goes around either way.
+pub fn random_grid(edit rng: Rng) -> List<Patch> {
+  corners = List.filled_by(9, i => Corner {
+    place: nudged(4_000_000 + i % 3 * 16_000_000, 4_000_000 + i / 3 * 16_000_000, edit rng),
+    color: random_corner(edit rng).color,
+  })
+
+  // The handle at one corner, toward another.
+  handles = List.filled_by(81, i => {
+    (from, to) = (corners[i / 9].place, corners[i % 9].place)
+    nudged((2 * from.x + to.x) / 3, (2 * from.y + to.y) / 3, edit rng)
+  })
+
+  [0, 1, 3, 4].map(first => {
+    around = if rng.chance(0.5) { [0, 1, 4, 3] } else { [0, 3, 4, 1] }
+    turn = rng.below(4)
+    sides = mesh.per_side(k => {
+      (from, to) = (first + around[(k + turn) % 4], first + around[(k + turn + 1) % 4])
+      Side {
+        corner: corners[from],
+        edge_name: "{min(from, to)}-{max(from, to)}",
+        start_handle: handles[9 * from + to],
+        end_handle: handles[9 * to + from],
+      }
+    })
+
+    Patch { name: "{first}", sides }
+  })
+}

@@ -1,0 +1,100 @@
+// Judges each pixel of a picture against the model: that it's painted if its center is inside the
+// mesh, and that its color is one that's on top close by.
+import math { tau }
+import random { Rng }
+import vectors { Vec2, vec2 }
+import ./mesh { Color, Mesh, Patch, Place }
+import ./model { Spot, Wanted }
+import ./picture { Dpi, Picture }
+import ./reader { Artwork, Page }
+import ./samples
+
+// These are README.md's limits, in pixels and in sRGB levels.
+const radius = 0.21
+const tolerance = 1.501
+
+// Returns a square picture's pixels, which are none where the paper shows. It allows no warning.
+fn render(patches: List<Patch>, dpi: Dpi, side: Int) -> List<[F64; 3]?> {
+  length = side * 25_400_000 / dpi
+  [on_black, on_white] = [0, 0xffffff].map(paper => {
+    page = Page { width: length, height: length, paper: u32(paper) }
+    var ppm = List<u8>()
+    coarse =
+      Picture(Artwork { page, mesh: Mesh(patches) }, dpi, 40).write_ppm(bytes => ppm.extend(bytes))
+    expect coarse.is_empty()
+    copy (ppm.strip_prefix("P6\n{side} {side}\n255\n") else panic("the header is wrong"))
+  }) else panic("there are two papers")
+
+  List.filled_by(side * side, i => {
+    [r, g, b] = on_black[3 * i..3 * i + 3] else panic("a pixel has three bytes")
+    if r == on_white[3 * i] { some([F64(r), F64(g), F64(b)]) } else { none }
+  })
+}
+
+// Returns the least height of one layer of a fold within `distance` of a spot. If the layer ends or
+// creases that close, the pieces may stop short of the spot, and so this is none.
+fn least_height_around(patch: Patch, spot: Spot, distance: F64) -> F64? {
+  center = model.position(patch, spot.x, spot.y)
+  var least = model.height(spot)
+  for step in 0..8 {
+    angle = F64(step) * tau / 8
+    beside = try model.spot_at(patch, center + vec2(angle.cos(), angle.sin()) * distance, spot)
+    if model.is_face_up(patch, beside) != model.is_face_up(patch, spot) { return none }
+    least = min(least, model.height(beside))
+  }
+
+  least
+}
+
+// Counts the pixels of each kind, so that a test can tell that it judged some.
+data Tally { bare: Int = 0, painted: Int = 0, overlapped: Int = 0, folded: Int = 0 }
+
+fn Tally.judge(edit self, patches: List<Patch>, dpi: Dpi, side: Int) {
+  pixel_size = 25.4 / F64(dpi)
+  for index, pixel in render(patches, dpi, side) {
+    target = (vec2(F64(index % side), F64(index / side)) + 0.5) * pixel_size
+    spots = patches.map(patch => model.spots_at(patch, target))
+    covering = spots.count(found => not found.is_empty())
+    levels = pixel else {
+      expect covering == 0
+      @bare += 1
+      continue
+    }
+
+    // It may not show a patch that's under the last one here, or a lower layer of that one.
+    top = spots.find_last_where(found => not found.is_empty()) else 0
+    heights =
+      spots[top].filter_map(spot => least_height_around(patches[top], spot, radius * pixel_size))
+    wanted = Wanted { target, radius: radius * pixel_size, least_height: 0, levels, tolerance }
+    expect model.has_spot(patches[top], Wanted { ..wanted, least_height: heights.max() else 0 })
+      or patches[top + 1..].any(patch => model.has_spot(patch, wanted))
+
+    @painted += 1
+    if covering > 1 { @overlapped += 1 }
+    if heights.size > 1 { @folded += 1 }
+  }
+}
+
+// The patches' edges get names of their own, so they don't have to agree.
+fn tangled_patches(count: Int, edit rng: Rng) -> List<Patch> {
+  var patches = List.filled_by(count, _ => samples.random_patch(edit rng))
+  for index, edit patch in patches {
+    for edit side in patch.sides { side.edge_name.add(" of {index}") }
+  }
+
+  patches
+}
+
+test "a tangled patch shows the colors of its top layer" {
+  set_time_limit(120s)
+  var rng = random.new(each(0..4)), tally = Tally {}
+  for _ in 0..6 { tally.judge(tangled_patches(1, edit rng), 25, 40) }
+  expect tally.bare > 1000 and tally.painted > 1000 and tally.folded > 200
+}
+
+test "where tangled patches overlap, the last one shows" {
+  set_time_limit(120s)
+  var rng = random.new(each(4..8)), tally = Tally {}
+  for _ in 0..2 { tally.judge(tangled_patches(3, edit rng), 25, 40) }
+  expect tally.overlapped > 200 and tally.folded > 100
+}
