@@ -122,7 +122,9 @@ fn Triangle.nearest(self, target: Vec2<F64>) -> (Vec3<F64>, F64) {
   (a, b, c) = (@a - target, @b - target, @c - target)
   areas = vectors.vec3(b.cross(c), c.cross(a), a.cross(b))
   total = areas.x + areas.y + areas.z
-  if total != 0 {
+
+  // If the corners are in a line, the areas are only rounding errors, and would give any shares.
+  if total.abs() > 1e-12 * (a.length_squared() + b.length_squared() + c.length_squared()) {
     shares = areas * (1 / total)
     if shares.x >= 0 and shares.y >= 0 and shares.z >= 0 { return (shares, 0) }
   }

@@ -66,7 +66,8 @@ fn Tally.judge(edit self, patches: List<Patch>, dpi: Dpi, side: Int) {
     heights =
       spots[top].filter_map(spot => least_height_around(patches[top], spot, radius * pixel_size))
     wanted = Wanted { target, radius: radius * pixel_size, least_height: 0, levels, tolerance }
-    expect model.has_spot(patches[top], Wanted { ..wanted, least_height: heights.max() else 0 })
+    on_top = Wanted { ..wanted, least_height: heights.max() else 0 }
+    expect model.has_spot(patches[top], on_top, spots[top])
       or patches[top + 1..].any(patch => model.has_spot(patch, wanted))
 
     @painted += 1
@@ -97,4 +98,77 @@ test "where tangled patches overlap, the last one shows" {
   var rng = random.new(each(4..8)), tally = Tally {}
   for _ in 0..2 { tally.judge(tangled_patches(3, edit rng), 25, 40) }
   expect tally.overlapped > 200 and tally.folded > 100
+}
+
+// Moves and scales patches about `middle`, which lands in the middle of a square picture.
+fn framed(patches: List<Patch>, middle: Vec2<F64>, zoom: Int, dpi: Dpi, side: Int) -> List<Patch> {
+  x = (middle.x * 1e6 * F64(zoom)).to_int() else panic("the middle is a number")
+  y = (middle.y * 1e6 * F64(zoom)).to_int() else panic("the middle is a number")
+  half = side * 25_400_000 / dpi / 2
+  samples.moved(patches, place => Place {
+    x: place.x * zoom - x + half,
+    y: place.y * zoom - y + half,
+  })
+}
+
+type Landmark = inside | edge | corner | crease
+
+// Returns none if it doesn't come across a crease.
+fn find_landmark(patch: Patch, landmark: Landmark, edit rng: Rng) -> Spot? {
+  var spot = vec2(rng.float(), rng.float()), other = vec2(rng.float(), rng.float())
+  match landmark {
+    :inside => {}
+    :edge => if rng.chance(0.5) { spot.x = spot.x.round() } else { spot.y = spot.y.round() }
+    :corner => spot = spot.map(t => t.round())
+    :crease => {
+      if model.is_face_up(patch, spot) == model.is_face_up(patch, other) { return none }
+      for _ in 0..40 {
+        middle = spot.mix(other, 0.5)
+        if model.is_face_up(patch, middle) == model.is_face_up(patch, spot) {
+          spot = middle
+        } else {
+          other = middle
+        }
+      }
+    }
+  }
+
+  spot
+}
+
+// A whole sheet would take the model hours, so these are close-ups of where mistakes would show.
+// The last size is nearly the largest that a file can name, and its edges are slow to split.
+test "close-ups at a press resolution and beyond show the right colors" {
+  set_time_limit(120s)
+  (dpi, zoom, rounds) = each((2400, 1, 16), (600, 20, 16), (100_000, 1, 16), (100_000, 20_000, 5))
+  var rng = random.new(dpi + zoom), tally = Tally {}
+  for round in 0..rounds {
+    patches = if round % 2 == 0 {
+      tangled_patches(2, edit rng)
+    } else {
+      samples.random_grid(edit rng)
+    }
+
+    patch = patches[rng.below(patches.size)]
+    for landmark in Landmark.all {
+      spot = find_landmark(patch, landmark, edit rng) else continue
+      tally.judge(framed(patches, model.position(patch, spot.x, spot.y), zoom, dpi, 10), dpi, 10)
+    }
+  }
+
+  expect tally.bare > 100 and tally.overlapped > 100 and tally.folded > 100
+}
+
+// These have no area, and run through the centers of pixels, so rounding decides what's inside.
+test "a patch that's collapsed onto a line shows the colors that it has there" {
+  (across, down) = each((1, 0), (1, 1), (3, 1), (2, -1), (2, 5), (7, 3))
+  var tally = Tally {}
+  for length in 1..=5 {
+    start = Place { x: 50_000, y: if down < 0 { 3_950_000 } else { 50_000 } }
+    end = Place { x: start.x + across * length * 600_000, y: start.y + down * length * 600_000 }
+    colors: [Color; 4] = [0x404040, 0xc0c0c0, 0xc0c0c0, 0x404040]
+    tally.judge([samples.straight_patch("line", [start, end, end, start], colors)], 254, 40)
+  }
+
+  expect tally.painted > 20
 }

@@ -93,41 +93,59 @@ pub data Wanted {
   tolerance: F64,
 }
 
-pub fn has_spot(patch: Patch, wanted: Wanted) -> Bool {
-  places = patch.sides.flat_map(side => [side.corner.place, side.start_handle, side.end_handle])
-  var span = 0.0
-  for place in places {
-    span = max(span, 2 * (millimeters(place) - millimeters(places[0])).length())
-  }
+fn Wanted.is_met_by(self, patch: Patch, spot: Spot) -> Bool {
+  (position(patch, spot.x, spot.y) - @target).length() <= @radius
+    and height(spot) >= @least_height
+    and [0, 1, 2].all(i => (level(patch, spot.x, spot.y, i) - @levels[i]).abs() <= @tolerance)
+}
 
-  has_spot_in(patch, wanted, span, vec2(0, 0), 1)
+// The guesses only save time.
+pub fn has_spot(patch: Patch, wanted: Wanted, guesses: [Spot] = []) -> Bool {
+  guesses.any(guess => wanted.is_met_by(patch, guess)) or has_spot_in(patch, wanted, vec2(0, 0), 1)
 }
 
 // Searches a square of parameters, unless its corners rule it out. Heights and levels are most
-// extreme at a corner. No second derivative is above 12 times the span of the control points, which
-// limits how far the patch bulges between the corners.
-fn has_spot_in(patch: Patch, wanted: Wanted, span: F64, origin: Spot, size: F64) -> Bool {
+// extreme at a corner.
+fn has_spot_in(patch: Patch, wanted: Wanted, origin: Spot, size: F64) -> Bool {
   steps = [vec2(0.0, 0.0), vec2(size, 0.0), vec2(0.0, size), vec2(size, size)]
   corners = steps.map(step => origin + step)
   if height(corners[3]) < wanted.least_height { return false }
 
   offsets = corners.map(corner => position(patch, corner.x, corner.y) - wanted.target)
-  low = offsets[0].min(offsets[1]).min(offsets[2]).min(offsets[3])
-  high = offsets[0].max(offsets[1]).max(offsets[2]).max(offsets[3])
-  if low.max(-high).max(vec2(0, 0)).length() > wanted.radius + 3 * span * size * size {
-    return false
-  }
+  bulge = bulge_along(patch, corners, steps[1]) + bulge_along(patch, corners, steps[2])
+  if distance_to_box(offsets) > wanted.radius + bulge { return false }
 
-  var is_origin_wanted =
-    offsets[0].length() <= wanted.radius and height(origin) >= wanted.least_height
   for channel, shown in wanted.levels {
     errors = corners.map(corner => level(patch, corner.x, corner.y, channel) - shown)
     if errors.all(error => error > wanted.tolerance) { return false }
     if errors.all(error => error < -wanted.tolerance) { return false }
-    if errors[0].abs() > wanted.tolerance { is_origin_wanted = false }
   }
 
-  is_origin_wanted
-    or (size > 1e-15
-      and steps.any(step => has_spot_in(patch, wanted, span, origin + step / 2, size / 2)))
+  if wanted.is_met_by(patch, origin) { return true }
+  size > 1e-15 and steps.any(step => has_spot_in(patch, wanted, origin + step / 2, size / 2))
+}
+
+// Bounds how far a square's inside is from its corners' blend, for one parameter. A cubic's second
+// difference is exact, and is greatest at a corner.
+fn bulge_along(patch: Patch, corners: [Spot], step: Spot) -> F64 {
+  var most = 0.0
+  for corner in corners {
+    (before, after) = (corner - step, corner + step)
+    middle = position(patch, before.x, before.y).mix(position(patch, after.x, after.y), 0.5)
+    most = max(most, (middle - position(patch, corner.x, corner.y)).length() / 4)
+  }
+
+  most
+}
+
+// From the origin to a box around a square's four corners. At a crease they're nearly in a line, so
+// the box is turned to lie along it.
+fn distance_to_box(corners: [Vec2<F64>]) -> F64 {
+  (first, second) = (corners[3] - corners[0], corners[2] - corners[1])
+  diagonal = if first.length() > second.length() { first } else { second }
+  axis = diagonal.normalize() else vec2(1.0, 0.0)
+  turned = corners.map(corner => vec2(corner.dot(axis), corner.cross(axis)))
+  low = turned[0].min(turned[1]).min(turned[2]).min(turned[3])
+  high = turned[0].max(turned[1]).max(turned[2]).max(turned[3])
+  low.max(-high).max(vec2(0, 0)).length()
 }

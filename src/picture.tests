@@ -133,19 +133,9 @@ test "the picture doesn't depend on where its bands begin" {
 
 // A rectangle of one color, whose sides are given in pixels at 254 dpi.
 fn tile(name: Str, left: Int, top: Int, right: Int, bottom: Int, color: Color) -> Patch {
-  places = [(left, top), (right, top), (right, bottom), (left, bottom)].map(((x, y)) => Place {
-    x: x * 100_000,
-    y: y * 100_000,
-  })
-
-  sides = mesh.per_side(i => Side {
-    corner: Corner { place: places[i], color },
-    edge_name: "{name} {i}",
-    start_handle: samples.third_toward(places[i], places[(i + 1) % 4]),
-    end_handle: samples.third_toward(places[(i + 1) % 4], places[i]),
-  })
-
-  Patch { name, sides }
+  corners = [(left, top), (right, top), (right, bottom), (left, bottom)]
+  places = mesh.per_side(i => Place { x: corners[i].0 * 100_000, y: corners[i].1 * 100_000 })
+  samples.straight_patch(name, places, [color; 4])
 }
 
 fn picture_of_tiles(tiles: List<Patch>, width: Int, height: Int, max_depth: Depth = 24) -> Picture {

@@ -1,6 +1,6 @@
 // Shapes for the tests of several modules.
 import random { Rng }
-import ./mesh { Corner, Edge, Patch, Place, Side }
+import ./mesh { Color, Corner, Edge, Patch, Place, Side }
 import ./quality { Depth, Settings }
 
 // At this scale, a millimeter is a pixel.
@@ -11,8 +11,31 @@ pub fn settings(max_depth: Depth = 24) -> Settings {
 pub fn place(x: Int, y: Int) -> Place { Place { x: x * 1_000_000, y: y * 1_000_000 } }
 
 // The handle of a straight edge.
-pub fn third_toward(from: Place, to: Place) -> Place {
+fn third_toward(from: Place, to: Place) -> Place {
   Place { x: (2 * from.x + to.x) / 3, y: (2 * from.y + to.y) / 3 }
+}
+
+pub fn straight_patch(name: Str, places: [Place; 4], colors: [Color; 4]) -> Patch {
+  sides = mesh.per_side(i => Side {
+    corner: Corner { place: places[i], color: colors[i] },
+    edge_name: "{name} {i}",
+    start_handle: third_toward(places[i], places[(i + 1) % 4]),
+    end_handle: third_toward(places[(i + 1) % 4], places[i]),
+  })
+
+  Patch { name, sides }
+}
+
+pub fn moved(take patches: List<Patch>, move: fn(Place) -> Place) -> List<Patch> {
+  for edit patch in patches {
+    for edit side in patch.sides {
+      side.corner.place = move(side.corner.place)
+      side.start_handle = move(side.start_handle)
+      side.end_handle = move(side.end_handle)
+    }
+  }
+
+  patches
 }
 
 // Somewhere in a square of 40 mm. Half are on a coarse grid, so that places often coincide.
