@@ -50,6 +50,8 @@ pub table Difference | words: Str {
 fn difference(a: Edge, b: Edge) -> Difference? {
   claim (result is none) == (a == b or a == b.reversed())
   claim (result == :endpoints) == not joins_same_places(a, b)
+  claim (result is none or result == :colors)
+    == (path(a) == path(b) or path(a) == path(b.reversed()))
 
   back = b.reversed()
   if a == b or a == back { return none }
@@ -70,6 +72,10 @@ spec fn joins_same_places(a: Edge, b: Edge) -> Bool {
     or (a.start.place, a.end.place) == (b.end.place, b.start.place)
 }
 
+spec fn path(edge: Edge) -> (Place, Place, Place, Place) {
+  (edge.start.place, edge.start_handle, edge.end_handle, edge.end.place)
+}
+
 pub data SideRef { patch: Size, side: SideIndex }
 
 // Two sides that give one name to different edges.
@@ -79,7 +85,7 @@ pub data Conflict { first: SideRef, second: SideRef, difference: Difference }
 pub type Mesh { pub readonly patches: List<Patch> }
   claim agree(@patches)
 
-spec fn agree(patches: [Patch]) -> Bool {
+pub spec fn agree(patches: [Patch]) -> Bool {
   every p in 0..patches.size {
     every q in 0..patches.size {
       every i in 0..4 {
@@ -95,9 +101,36 @@ spec fn clash(a: Patch, i: SideIndex, b: Patch, j: SideIndex) -> Bool {
     and a.edge(i) != b.edge(j).reversed()
 }
 
+// Both sides exist, and give one name to edges that differ in the way that the conflict says.
+pub spec fn is_real(conflict: Conflict, patches: [Patch]) -> Bool {
+  (first, second) = (conflict.first, conflict.second)
+  first.patch < patches.size
+    and second.patch < patches.size
+    and clash(patches[first.patch], first.side, patches[second.patch], second.side)
+    and difference(patches[first.patch].edge(first.side), patches[second.patch].edge(second.side))
+      == conflict.difference
+}
+
+// This is stated on the sides as the file gives them, so that a slip in `edge` or `reversed` can't
+// let a gap through.
+pub proof fn shared_edges_meet(mesh: Mesh, p: Size, i: SideIndex, q: Size, j: SideIndex) {
+  require p < mesh.patches.size, q < mesh.patches.size
+  require mesh.patches[p].sides[i].edge_name == mesh.patches[q].sides[j].edge_name
+
+  spec a = mesh.patches[p].sides[i]
+  spec b = mesh.patches[q].sides[j]
+  spec a_end = mesh.patches[p].sides[(i + 1) % 4].corner
+  spec b_end = mesh.patches[q].sides[(j + 1) % 4].corner
+  claim (a.corner, a.start_handle, a.end_handle, a_end)
+      == (b.corner, b.start_handle, b.end_handle, b_end)
+    or (a.corner, a.start_handle, a.end_handle, a_end)
+      == (b_end, b.end_handle, b.start_handle, b.corner)
+}
+
 pub fn Mesh.new(take patches: List<Patch>) -> Mesh {
   claim if succeeds { result.patches == old patches }
   claim fails == not agree(old patches)
+  claim if fails conflict { is_real(conflict, old patches) }
 
   if find_conflict(patches) is some(conflict) { fail conflict }
   Mesh { patches }
@@ -105,16 +138,7 @@ pub fn Mesh.new(take patches: List<Patch>) -> Mesh {
 
 fn find_conflict(patches: [Patch]) -> Conflict? {
   claim if result is none { agree(patches) }
-  claim if result is some(found) {
-    found.first.patch < patches.size
-      and found.second.patch < patches.size
-      and clash(
-        patches[found.first.patch],
-        found.first.side,
-        patches[found.second.patch],
-        found.second.side,
-      )
-  }
+  claim if result is some(found) { is_real(found, patches) }
 
   var first_uses = Map<Text, SideRef>()
   for index, patch in patches {

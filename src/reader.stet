@@ -21,14 +21,40 @@ pub fn parse(text: Str) -> Artwork {
   if blocks.is_empty() { fail first.mistake("no patch follows the page") }
 
   var patches = List<Patch>(), names = Set<Text>()
-  for block in blocks {
+  for index, block in blocks {
+    invariant are_read_from(patches, blocks[..index])
+
     patch = parse_patch(block)
     if names.has(patch.name) { fail block[0].mistake("two patches are named {patch.name}") }
     names.add(patch.name)
     patches.push(patch)
   }
 
-  Artwork { page, mesh: Mesh(patches) catch conflict { fail explain(conflict, blocks) } }
+  Artwork { page, mesh: join(patches, blocks) }
+}
+
+spec fn are_read_from(patches: [Patch], blocks: [[Line]]) -> Bool {
+  patches.size == blocks.size
+    and every i in 0..patches.size { is_named(blocks[i], patches[i].name) }
+}
+
+spec fn is_named(block: [Line], name: Str) -> Bool {
+  block.size > 0 and block[0].words.size > 1 and block[0].words[1] == name
+}
+
+fn join(take patches: List<Patch>, blocks: [[Line]]) -> Mesh {
+  proved require are_read_from(patches, blocks)
+  claim fails == not mesh.agree(old patches)
+  claim if succeeds { result.patches == old patches }
+  claim if fails mistake {
+    any conflict: Conflict {
+      mesh.is_real(conflict, old patches)
+        and mistake.message.contains((old patches)[conflict.first.patch].name)
+        and mistake.message.contains((old patches)[conflict.second.patch].name)
+    }
+  }
+
+  Mesh(patches) catch conflict { fail explain(conflict, blocks) }
 }
 
 fn significant_lines(text: Str) -> List<Line> {
@@ -42,6 +68,9 @@ fn significant_lines(text: Str) -> List<Line> {
 }
 
 fn explain(conflict: Conflict, blocks: [[Line]]) -> Mistake {
+  claim result.message.contains(find_side(conflict.first, blocks).0)
+  claim result.message.contains(find_side(conflict.second, blocks).0)
+
   (first_name, first) = find_side(conflict.first, blocks)
   (second_name, second) = find_side(conflict.second, blocks)
   second.mistake(

@@ -1,4 +1,6 @@
+import random
 import ./mesh { Edge }
+import ./samples
 
 const two_patches = """
   page 60 30 #fff8e0  // cream paper
@@ -87,5 +89,54 @@ test "damaged input is read or refused, and never panics" (position: u16, new_by
   _ = parse(input.utf8_lossy()) catch e {
     expect 1 <= e.line <= 21
     return
+  }
+}
+
+fn written(place: Place) -> Text { "{place.x}e-6 {place.y}e-6" }
+
+fn file_of(patches: [Patch]) -> Text {
+  var text = "page 40 40\n"
+  for patch in patches {
+    text.add("patch {patch.name}\n")
+    for side in patch.sides {
+      text.add("corner {written(side.corner.place)} #{Int(side.corner.color).hex(6)}\n")
+      text.add("edge {side.edge_name} {written(side.start_handle)} {written(side.end_handle)}\n")
+    }
+  }
+
+  text
+}
+
+test "a grid reads back as it was written" (seed: Int) {
+  var rng = random.new(seed)
+  patches = samples.moved(samples.random_grid(edit rng), place => Place {
+    x: -place.x,
+    y: place.y * 20_000,
+  })
+
+  expect parse(file_of(patches)).mesh.patches == patches
+}
+
+test "a disagreement anywhere in a grid is reported with both patches and both lines" {
+  var rng = random.new(each(0..4))
+  var patches = samples.random_grid(edit rng)
+  (changed, side) = (each(0..4), each(0..4))
+  patches[changed].sides[side].start_handle.x += 1
+
+  // The patch and the line of each side that has this edge.
+  name = patches[changed].sides[side].edge_name
+  var sharers = List<(Str, Int)>()
+  for p, patch in patches {
+    for i, own in patch.sides {
+      if own.edge_name == name { sharers.push((patch.name, 4 + 9 * p + 2 * i)) }
+    }
+  }
+
+  if sharers is [(first, first_line), (second, line)] {
+    message =
+      "patches {first} (line {first_line}) and {second} share edge {name} but disagree on its curve"
+    expect parse(file_of(patches)) fails Mistake { line, message }
+  } else {
+    expect parse(file_of(patches)) succeeds
   }
 }
