@@ -8,12 +8,17 @@ import vectors
 import ./curve { Point }
 import ./mesh { Patch }
 import ./quality { Depth, Settings }
-import ./seam { Seam }
+import ./seam { Seam, edge_ticks }
 import ./surface { Deviation, Surface, Uv }
 
-pub data Vertex { uv: Uv, point: Point, levels: Rgb }
+// How many ticks around the patch's border a vertex is, from the first corner.
+pub type Rim = Int where 0 <= it < 4 * edge_ticks
 
-fn Vertex.new(uv: Uv, point: Point) -> Vertex { Vertex { uv, point, levels: point.levels() } }
+pub data Vertex { uv: Uv, point: Point, levels: Rgb, rim: Rim? = none }
+
+fn Vertex.new(uv: Uv, point: Point, rim: Rim? = none) -> Vertex {
+  Vertex { uv, point, levels: point.levels(), rim }
+}
 
 pub data Piece { corners: [Vertex; 3], depth: Depth, deviation: Deviation }
 
@@ -48,10 +53,10 @@ pub fn Splitter.pieces(self, matters: pure fn(Piece) -> Bool) -> List<Piece> {
   claim every piece in result { piece.depth <= @max_depth }
   claim result.size <= 2 * most_pieces(@max_depth)
 
-  a = Vertex(vectors.vec2(0, 0), @surface.top.start)
-  b = Vertex(vectors.vec2(1, 0), @surface.top.end)
-  c = Vertex(vectors.vec2(1, 1), @surface.bottom.end)
-  d = Vertex(vectors.vec2(0, 1), @surface.bottom.start)
+  a = Vertex(vectors.vec2(0, 0), @surface.top.start, 0)
+  b = Vertex(vectors.vec2(1, 0), @surface.top.end, edge_ticks)
+  c = Vertex(vectors.vec2(1, 1), @surface.bottom.end, 2 * edge_ticks)
+  d = Vertex(vectors.vec2(0, 1), @surface.bottom.start, 3 * edge_ticks)
   var pieces = List<Piece>()
   @split([a, b, c], 0, matters, edit pieces)
   @split([a, c, d], 0, matters, edit pieces)
@@ -125,17 +130,18 @@ fn three_parts(a: Vertex, ab: Vertex, b: Vertex, bc: Vertex, c: Vertex) -> List<
 // Returns the middle of a side, if the side is split. Swapping its ends must change nothing.
 fn Splitter.cut(self, a: Vertex, b: Vertex) -> Vertex? {
   uv = (a.uv + b.uv) / 2
-  if edge_position(uv) is some((edge, t)) { return Vertex(uv, try @seams[edge].cut_at(t)) }
+  if middle_on_border(a, b) is some(rim) {
+    return Vertex(uv, try @seams[rim / edge_ticks].cut_at(rim % edge_ticks), rim)
+  }
+
   if @is_fine_side(a, b) { none } else { @vertex_at(uv) }
 }
 
-// If a spot is on the border, says on which edge, and how far along that.
-fn edge_position(uv: Uv) -> (Int, F64)? {
-  if uv.y == 0 { return (0, uv.x) }
-  if uv.x == 1 { return (1, uv.y) }
-  if uv.y == 1 { return (2, 1 - uv.x) }
-  if uv.x == 0 { return (3, 1 - uv.y) }
-  none
+// Returns none unless both ends of a side are on one edge.
+fn middle_on_border(a: Vertex, b: Vertex) -> Rim? {
+  (first, last) = (min(try a.rim, try b.rim), max(try a.rim, try b.rim))
+  if first == 0 and last >= 3 * edge_ticks { return (last + 4 * edge_ticks) / 2 }
+  if last <= (first / edge_ticks + 1) * edge_ticks { (first + last) / 2 } else { none }
 }
 
 fn Splitter.is_fine_side(self, a: Vertex, b: Vertex) -> Bool {

@@ -67,7 +67,7 @@ test "the pieces fit together exactly, and their outline is the edges' cuts" (se
     edge = patch.edge(index)
     seam = Seam(edge, settings(max_depth))
     curve = Curve(if seam.is_reversed { edge.reversed() } else { edge }, 1e-6)
-    var stops = ([0.0] + seam.cuts + [1.0]).map(t => curve.at(t))
+    var stops = ([0] + seam.cuts + [edge_ticks]).map(tick => curve.at(F64(tick) / F64(edge_ticks)))
     if seam.is_reversed { stops.reverse() }
     for i in 1..stops.size { walk(edit lines, stops[i], stops[i - 1]) }
   }

@@ -3,11 +3,18 @@ import ./curve { Curve, Point }
 import ./mesh { Edge }
 import ./quality { Depth, Settings }
 
+// A parameter along an edge is a whole number of ticks, so halving it and counting from the other
+// end are exact. There are enough for the deepest limit.
+pub const edge_ticks = 1 << 40
+pub type Tick = Int where 0 <= it <= edge_ticks
+
+fn fraction(tick: Tick) -> F64 { F64(tick) / F64(edge_ticks) }
+
 // An edge is always worked on in the same one of its two directions, since rounding would differ
 // in the other. `curve` and `cuts` go that way, and `is_reversed` says that the patch doesn't.
 pub type Seam {
   curve: Curve,
-  pub readonly cuts: List<F64>,  // Rising parameters, strictly between 0 and 1.
+  pub readonly cuts: List<Tick>,  // These rise, and leave out the two ends.
   pub readonly is_reversed: Bool,
 }
 
@@ -16,7 +23,7 @@ pub fn Seam.new(edge: Edge, settings: Settings) -> Seam {
 
   is_reversed = edge.reversed() < edge
   curve = Curve(if is_reversed { edge.reversed() } else { edge }, settings.pixels_per_nanometer)
-  Seam { curve, cuts: cuts_between(curve, 0, 1, settings.max_depth), is_reversed }
+  Seam { curve, cuts: cuts_between(curve, 0, edge_ticks, settings.max_depth), is_reversed }
 }
 
 pub proof fn both_sides_split_alike(edge: Edge, settings: Settings) {
@@ -26,18 +33,18 @@ pub proof fn both_sides_split_alike(edge: Edge, settings: Settings) {
     or Seam(edge, settings).is_reversed != Seam(edge.reversed(), settings).is_reversed
 }
 
-// Returns the point at the patch's parameter t, if the edge is split there.
-pub fn Seam.cut_at(self, t: F64) -> Point? {
-  own_t = if @is_reversed { 1 - t } else { t }
-  next_cut = try @cuts.get(@cuts.partition_point(cut => cut < own_t))
-  if next_cut == own_t { @curve.at(own_t) } else { none }
+// Returns the point at the patch's parameter, if the edge is split there.
+pub fn Seam.cut_at(self, tick: Tick) -> Point? {
+  own_tick = if @is_reversed { edge_ticks - tick } else { tick }
+  next_cut = try @cuts.get(@cuts.partition_point(cut => cut < own_tick))
+  if next_cut == own_tick { @curve.at(fraction(own_tick)) } else { none }
 }
 
-fn cuts_between(curve: Curve, from: F64, to: F64, levels_left: Depth) -> List<F64> {
+fn cuts_between(curve: Curve, from: Tick, to: Tick, levels_left: Depth) -> List<Tick> {
   claim terminates
   claim result.size < 1 << levels_left
 
-  if levels_left == 0 or is_fine(curve, from, to) { return [] }
+  if levels_left == 0 or is_fine(curve, fraction(from), fraction(to)) { return [] }
   middle = (from + to) / 2
   var cuts = cuts_between(curve, from, middle, levels_left - 1)
   cuts.push(middle)

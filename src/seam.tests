@@ -12,10 +12,11 @@ fn arch(height: Int, end_color: Color) -> Edge {
 }
 
 test "an edge is split for its bend or its color, down to the limit" {
+  quarters = [edge_ticks / 4, edge_ticks / 2, 3 * edge_ticks / 4]
   expect Seam(arch(0, 0x808080), settings()).cuts.is_empty()
-  expect Seam(arch(1, 0x808080), settings()).cuts == [0.25, 0.5, 0.75]
-  expect Seam(arch(0, 0x80808c), settings()).cuts == [0.5]
-  expect Seam(arch(900, 0), settings(max_depth: 2)).cuts == [0.25, 0.5, 0.75]
+  expect Seam(arch(1, 0x808080), settings()).cuts == quarters
+  expect Seam(arch(0, 0x80808c), settings()).cuts == [edge_ticks / 2]
+  expect Seam(arch(900, 0), settings(max_depth: 2)).cuts == quarters
   expect Seam(arch(900, 0), settings(max_depth: 0)).cuts.is_empty()
 }
 
@@ -26,8 +27,8 @@ test "both directions find the same points, and only at the cuts" (seed: Int) {
   backward = Seam(edge.reversed(), settings(max_depth: 6))
   var found = 0
   for step in 0..=128 {
-    t = F64(step) / 128
-    expect forward.cut_at(t) == backward.cut_at(1 - t) or edge == edge.reversed()
+    t = step * edge_ticks / 128
+    expect forward.cut_at(t) == backward.cut_at(edge_ticks - t) or edge == edge.reversed()
     if forward.cut_at(t) is not none { found += 1 }
   }
 
@@ -37,7 +38,7 @@ test "both directions find the same points, and only at the cuts" (seed: Int) {
 test "the curve stays close to the chords between its cuts" (seed: Int) {
   var rng = random.new(seed)
   seam = Seam(samples.random_edge(edit rng), settings())
-  stops = [0.0] + seam.cuts + [1.0]
+  stops = [0.0] + seam.cuts.map(fraction) + [1.0]
   for i in 1..stops.size {
     share = rng.float()
     on_chord = seam.curve.at(stops[i - 1]).mix(seam.curve.at(stops[i]), share)
