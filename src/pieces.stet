@@ -3,12 +3,15 @@
 // It's sides that are split, and a triangle follows its sides. Whether a side is split depends only
 // on its two ends, or on the patch's border, only on that edge's Seam. So the two triangles along a
 // side always do the same, and no crack opens between a fine piece and a coarse one.
+part proofs/pieces
+
 import shading { Rgb }
 import vectors
 import ./curve { Point }
-import ./mesh { Patch }
+import ./mesh { Patch, SideIndex }
+import ./probe { Probe }
 import ./quality { Depth, Settings }
-import ./seam { Seam, edge_ticks }
+import ./seam { Seam, Tick, edge_ticks }
 import ./surface { Deviation, Surface, Uv }
 
 // How many ticks around the patch's border a vertex is, from the first corner.
@@ -36,10 +39,20 @@ pub fn Piece.is_fine(self) -> Bool {
     )
 }
 
-pub type Splitter { surface: Surface, seams: [Seam; 4], pub readonly max_depth: Depth }
+pub type Splitter { surface: Surface, pub readonly seams: [Seam; 4], pub readonly max_depth: Depth }
+  claim every seam in @seams { seam.max_depth == @max_depth }
+  claim joins(@seams[0], @surface.top.start, @surface.top.end)
+  claim joins(@seams[1], @surface.top.end, @surface.bottom.end)
+  claim joins(@seams[2], @surface.bottom.end, @surface.bottom.start)
+  claim joins(@seams[3], @surface.bottom.start, @surface.top.start)
+
+spec fn joins(seam: Seam, start: Point, end: Point) -> Bool {
+  identical(seam.stop(0), start) and identical(seam.stop(edge_ticks), end)
+}
 
 pub fn Splitter.new(patch: Patch, settings: Settings) -> Splitter {
   claim result.max_depth == settings.max_depth
+  claim every i in 0..4 { identical(result.seams[i], Seam(patch.edge(i), settings)) }
 
   Splitter {
     surface: Surface(patch, settings.pixels_per_nanometer),
@@ -52,15 +65,26 @@ pub fn Splitter.new(patch: Patch, settings: Settings) -> Splitter {
 pub fn Splitter.pieces(self, matters: pure fn(Piece) -> Bool) -> List<Piece> {
   claim every piece in result { piece.depth <= @max_depth }
   claim result.size <= 2 * most_pieces(@max_depth)
+  claim every piece in result { includes(@tiling(), piece) }
+  claim every tile in @tiling() {
+    includes(result, tile)
+      or any dropped: Piece { not matters(dropped) and @leads_to(dropped, tile) }
+  }
 
+  [a, b, c, d] = @corners()
+  var pieces = List<Piece>()
+  prove identical(@tiling(), @tiles([[a, b, c]], 0) + @tiles([[a, c, d]], 0))
+  @split([a, b, c], 0, matters, edit pieces)
+  @split([a, c, d], 0, matters, edit pieces)
+  pieces
+}
+
+fn Splitter.corners(self) -> [Vertex; 4] {
   a = Vertex(vectors.vec2(0, 0), @surface.top.start, 0)
   b = Vertex(vectors.vec2(1, 0), @surface.top.end, edge_ticks)
   c = Vertex(vectors.vec2(1, 1), @surface.bottom.end, 2 * edge_ticks)
   d = Vertex(vectors.vec2(0, 1), @surface.bottom.start, 3 * edge_ticks)
-  var pieces = List<Piece>()
-  @split([a, b, c], 0, matters, edit pieces)
-  @split([a, c, d], 0, matters, edit pieces)
-  pieces
+  [a, b, c, d]
 }
 
 spec fn most_pieces(levels: Int) -> Int {
@@ -80,10 +104,17 @@ fn Splitter.split(
   proved require every piece in pieces { piece.depth <= @max_depth }
   claim every piece in pieces { piece.depth <= @max_depth }
   claim pieces.size <= (old pieces).size + most_pieces(@max_depth - depth)
+  claim every piece in old pieces { includes(pieces, piece) }
+  claim every piece in pieces {
+    includes(old pieces, piece) or includes(@tiles([corners], depth), piece)
+  }
 
-  [a, b, c] = corners
-  deviation = @surface.deviation(a.uv.min(b.uv).min(c.uv), a.uv.max(b.uv).max(c.uv))
-  piece = Piece { corners, depth, deviation }
+  claim every tile in @tiles([corners], depth) {
+    includes(pieces, tile)
+      or any dropped: Piece { not matters(dropped) and @leads_to(dropped, tile) }
+  }
+
+  piece = @piece(corners, depth)
   if not matters(piece) { return }
 
   if depth == @max_depth { return pieces.push(piece) }
@@ -92,16 +123,49 @@ fn Splitter.split(
   if parts.is_empty() { return pieces.push(piece) }
   for at, part in parts {
     invariant pieces.size <= (old pieces).size + at * most_pieces(@max_depth - depth - 1)
+    invariant every own in old pieces { includes(pieces, own) }
+    invariant every own in pieces {
+      includes(old pieces, own) or includes(@tiles(parts[..at], depth + 1), own)
+    }
 
+    invariant every tile in @tiles(parts[..at], depth + 1) {
+      includes(pieces, tile)
+        or any dropped: Piece { not matters(dropped) and @leads_to(dropped, tile) }
+    }
+
+    prove identical(
+      @tiles(parts[..at + 1], depth + 1),
+      @tiles(parts[..at], depth + 1) + @tiles([part], depth + 1),
+    )
     @split(part, depth + 1, matters, edit pieces)
   }
 }
 
+fn Splitter.piece(self, corners: [Vertex; 3], depth: Depth) -> Piece {
+  [a, b, c] = corners
+  deviation = @surface.deviation(a.uv.min(b.uv).min(c.uv), a.uv.max(b.uv).max(c.uv))
+  Piece { corners, depth, deviation }
+}
+
 // Returns no parts if the piece can stay whole.
 fn Splitter.parts_of(self, piece: Piece) -> List<[Vertex; 3]> {
+  claim never panics
+  claim terminates
   claim result.size <= 4
+  claim every probe: Probe {
+    every levels: Depth { @fills(result, piece, probe, levels) }
+  }
 
   [a, b, c] = piece.corners
+  prove every probe: Probe {
+    every levels: Depth {
+      @count_around(probe, piece.corners, levels + 1)
+        == @count_split(probe, a, b, levels)
+          + @count_split(probe, b, c, levels)
+          + @count_split(probe, c, a, levels)
+    }
+  }
+
   match (@cut(a, b), @cut(b, c), @cut(c, a)) {
     (some(ab), some(bc), some(ca)) => [[a, ab, ca], [ab, b, bc], [ca, bc, c], [ab, bc, ca]]
     (some(ab), some(bc), none) => three_parts(a, ab, b, bc, c)
@@ -129,6 +193,9 @@ fn three_parts(a: Vertex, ab: Vertex, b: Vertex, bc: Vertex, c: Vertex) -> List<
 
 // Returns the middle of a side, if the side is split. Swapping its ends must change nothing.
 fn Splitter.cut(self, a: Vertex, b: Vertex) -> Vertex? {
+  claim never panics
+  claim terminates
+
   uv = (a.uv + b.uv) / 2
   if middle_on_border(a, b) is some(rim) {
     return Vertex(uv, try @seams[rim / edge_ticks].cut_at(rim % edge_ticks), rim)
@@ -146,8 +213,58 @@ fn middle_on_border(a: Vertex, b: Vertex) -> Rim? {
 
 fn Splitter.is_fine_side(self, a: Vertex, b: Vertex) -> Bool {
   if not quality.is_small_step(a.levels, b.levels) { return false }
-  deviation = @surface.deviation(a.uv.min(b.uv), a.uv.max(b.uv))
+
+  // Unlike a vector's `min` and `max`, these give one answer in either order, for any floats.
+  low = vectors.vec2(min(a.uv.x, b.uv.x), min(a.uv.y, b.uv.y))
+  high = vectors.vec2(max(a.uv.x, b.uv.x), max(a.uv.y, b.uv.y))
+  deviation = @surface.deviation(low, high)
   deviation.distance <= quality.side_flatness and deviation.light <= quality.side_evenness
 }
 
 fn Splitter.vertex_at(self, uv: Uv) -> Vertex { Vertex(uv, @surface.at(uv)) }
+
+// The rest is for claims. This is all the pieces of the patch, with none dropped.
+pub spec fn Splitter.tiling(self) -> [Piece] {
+  [a, b, c, d] = @corners()
+  @tiles([[a, b, c], [a, c, d]], 0)
+}
+
+spec fn Splitter.tiles(self, triangles: [[Vertex; 3]], depth: Depth) -> [Piece] {
+  decreases (@max_depth - depth, triangles.size)
+
+  corners = triangles.last() else return []
+  piece = @piece(corners, depth)
+  earlier = @tiles(triangles[..triangles.size - 1], depth)
+  if depth >= @max_depth or @parts_of(piece).is_empty() { return earlier + [piece] }
+  earlier + @tiles(@parts_of(piece), depth + 1)
+}
+
+// The tile is the ancestor, or one of the pieces that it would be split into.
+pub spec fn Splitter.leads_to(self, ancestor: Piece, tile: Piece) -> Bool {
+  identical(ancestor, @piece(ancestor.corners, ancestor.depth))
+    and includes(@tiles([ancestor.corners], ancestor.depth), tile)
+}
+
+pub spec fn includes(pieces: [Piece], piece: Piece) -> Bool {
+  any own in pieces { identical(own, piece) }
+}
+
+pub spec fn Piece.count(self, probe: Probe) -> Int {
+  [a, b, c] = @corners
+  probe.count(a.point, b.point) + probe.count(b.point, c.point) + probe.count(c.point, a.point)
+}
+
+// Each side of a piece is walked back by another piece, apart from the steps from cut to cut along
+// the four edges, which are all there. And if those steps wind around a spot, so does some piece.
+pub proof fn pieces_fit_together(splitter: Splitter, probe: Probe) {
+  claim splitter.tiling().sum(piece => piece.count(probe))
+    == splitter.seams.sum(seam => seam.count(probe))
+
+  [a, b, c, d] = splitter.corners()
+  tiles_fill(splitter, probe, [[a, b, c], [a, c, d]], 0)
+  side_reverses(splitter, probe, a, c, splitter.max_depth)
+  edge_follows_cuts(splitter, probe, 0, a, b)
+  edge_follows_cuts(splitter, probe, 1, b, c)
+  edge_follows_cuts(splitter, probe, 2, c, d)
+  edge_follows_cuts(splitter, probe, 3, d, a)
+}

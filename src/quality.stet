@@ -22,5 +22,9 @@ pub const side_evenness = evenness / 2
 pub const color_step: F32 = 8
 
 pub fn is_small_step(from_levels: Rgb, to_levels: Rgb) -> Bool {
-  (to_levels - from_levels).opaque().xyz().max_abs_component() <= color_step
+  is_small_rise(to_levels - from_levels) and is_small_rise(from_levels - to_levels)
+}
+
+fn is_small_rise(rise: Rgb) -> Bool {
+  rise.r <= color_step and rise.g <= color_step and rise.b <= color_step
 }
