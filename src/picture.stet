@@ -1,10 +1,11 @@
 // Renders a page as a PPM, a few bands at a time, so that memory doesn't grow with its height.
 import parallel
 import ./band { Band }
-import ./mesh { Color, Nanometers }
+import ./mesh { Color, Mesh, Nanometers, Patch }
 import ./pieces { Splitter }
 import ./quality { Depth, Settings }
 import ./reader { Artwork }
+import ./seam
 
 // Up to here, the furthest point that a file can name is still placed to a millionth of a pixel.
 pub type Dpi = Int where 1 <= it <= 100_000, "must be from 1 to 100000"
@@ -28,6 +29,12 @@ pub type Picture {
 }
 
 pub fn Picture.new(artwork: Artwork, dpi: Dpi, max_depth: Depth) -> Picture {
+  claim if succeeds {
+    every patch in result.patches { patch.max_depth == max_depth }
+  }
+
+  claim if succeeds { have_matching_seams(result.patches, artwork.mesh.patches) }
+
   size = BadSize {
     width: pixels_in(artwork.page.width, dpi),
     height: pixels_in(artwork.page.height, dpi),
@@ -36,8 +43,52 @@ pub fn Picture.new(artwork: Artwork, dpi: Dpi, max_depth: Depth) -> Picture {
   width = Extent.of(size.width) else fail size
   height = Extent.of(size.height) else fail size
   settings = Settings { pixels_per_nanometer: F64(dpi) / F64(nanometers_per_inch), max_depth }
-  patches = parallel.map(artwork.mesh.patches, patch => Splitter(patch, settings))
+  patches = splitters_for(artwork.mesh, settings)
   Picture { width, height, paper: artwork.page.paper, patches }
+}
+
+fn splitters_for(mesh: Mesh, settings: Settings) -> List<Splitter> {
+  claim every splitter in result { splitter.max_depth == settings.max_depth }
+  claim have_matching_seams(result, mesh.patches)
+
+  splitters = parallel.map(mesh.patches, patch => Splitter(patch, settings))
+  prove every p in 0..splitters.size { splitters[p].max_depth == settings.max_depth }
+  prove every p in 0..splitters.size {
+    every i in 0..4 {
+      identical(splitters[p].seams[i], seam.Seam(mesh.patches[p].edge(i), settings))
+    }
+  }
+
+  prove every p, a in mesh.patches {
+    every q, b in mesh.patches {
+      every i in 0..4 {
+        every j in 0..4 {
+          if a.sides[i].edge_name == b.sides[j].edge_name {
+            splitters[p].seams[i].matches(splitters[q].seams[j], a.edge(i) == b.edge(j))
+          }
+        }
+      }
+    }
+  } by {
+    seam.seams_match(a.edge(i), b.edge(j), settings)
+  }
+
+  splitters
+}
+
+// Each patch has a splitter, and any two sides that name one edge have matching seams.
+spec fn have_matching_seams(splitters: [Splitter], patches: [Patch]) -> Bool {
+  splitters.size == patches.size and every p, a in patches {
+    every q, b in patches {
+      every i in 0..4 {
+        every j in 0..4 {
+          if a.sides[i].edge_name == b.sides[j].edge_name {
+            splitters[p].seams[i].matches(splitters[q].seams[j], a.edge(i) == b.edge(j))
+          }
+        }
+      }
+    }
+  }
 }
 
 // Counts the pixels whose centers are on the page.

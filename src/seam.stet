@@ -61,6 +61,20 @@ pub proof fn both_sides_cancel(edge: Edge, settings: Settings, probe: Probe) {
   )
 }
 
+pub proof fn seams_match(a: Edge, b: Edge, settings: Settings) {
+  require a == b or a == b.reversed()
+  claim Seam(a, settings).matches(Seam(b, settings), a == b)
+
+  both_sides_split_alike(b, settings)
+  if a != b {
+    prove every probe: Probe {
+      Seam(a, settings).count(probe) == -Seam(b, settings).count(probe)
+    } by {
+      both_sides_cancel(b, settings, probe)
+    }
+  }
+}
+
 // Returns the point at the patch's parameter, if the edge is split there.
 pub fn Seam.cut_at(self, tick: Tick) -> Point? {
   claim never panics
@@ -121,4 +135,11 @@ spec fn Seam.count_through(self, probe: Probe, from: Tick, cuts: [Tick], to: Tic
   last = cuts.last() else return probe.count(@point_at(from), @point_at(to))
   @count_through(probe, from, cuts[..cuts.size - 1], last)
     + probe.count(@point_at(last), @point_at(to))
+}
+
+// Both have the same cuts, and take the same steps, in one direction or in opposite ones.
+pub spec fn Seam.matches(self, other: Seam, is_same_direction: Bool) -> Bool {
+  @cuts == other.cuts and every probe: Probe {
+    @count(probe) == if is_same_direction { other.count(probe) } else { -other.count(probe) }
+  }
 }
