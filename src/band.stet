@@ -19,6 +19,8 @@ const fine_reach = quality.flatness + spare_reach
 // center is from that piece. On bare paper, it's infinite.
 type Pixel { color: Rgb, layer: Size, gap: F32, height: F32 }
 
+spec fn Pixel.is_painted(self) -> Bool { @gap < F32.infinity() }
+
 // Where a patch folds over itself, the higher part is on top. Left to the order of the pieces, a
 // fold would be a patchwork of both. Both parameters count, so that a fold along either isn't a
 // tie.
@@ -28,6 +30,9 @@ fn height_at(uv: Uv) -> F32 { F32(uv.y + uv.x / 8) }
 // between two that only touch. A coarse piece reaches further, and there it would overrun its
 // neighbor and leave a jump in color, so the nearer piece wins.
 fn Pixel.covers(self, below: Pixel) -> Bool {
+  claim if @is_painted() and below.gap == F32.infinity() { result }
+  claim if result and below.is_painted() { @is_painted() }
+
   are_both_close = max(@gap, below.gap) <= F32(fine_reach)
   if are_both_close and @layer != below.layer { return @layer > below.layer }
   if @gap != below.gap { @gap < below.gap } else { @height > below.height }
@@ -64,6 +69,11 @@ pub fn Band.is_near(self, piece: Piece) -> Bool {
 }
 
 pub fn Band.paint(edit self, piece: Piece, layer: Size) {
+  claim @pixels.size == (old @pixels).size
+  claim every at, before in old @pixels {
+    if before.is_painted() { @pixels[at].is_painted() }
+  }
+
   [a, b, c] = piece.corners
   triangle = Triangle { a: a.point.at, b: b.point.at, c: c.point.at }
   reach = reach_of(piece)

@@ -1,3 +1,4 @@
+import random { Rng }
 import ./curve { Point }
 import ./pieces { Vertex }
 import ./surface { Deviation }
@@ -72,5 +73,65 @@ test "in a fold, the higher piece is on top, whichever is painted first" {
 test "every sRGB level comes back as it went in" {
   for level in 0..256 {
     expect Band(1, 0, 1, u32(level * 0x10101)).to_bytes() == [u8(level), u8(level), u8(level)]
+  }
+}
+
+// In whole 1024ths of a pixel, so that the test's own geometry is exact.
+type Exact = (i128, i128)
+
+fn in_pixels(spot: Exact) -> (F64, F64) { (F64(spot.0) / 1024, F64(spot.1) / 1024) }
+
+fn turn(a: Exact, b: Exact, c: Exact) -> i128 {
+  (b.0 - a.0) * (c.1 - a.1) - (b.1 - a.1) * (c.0 - a.0)
+}
+
+fn distance_to_side(a: Exact, b: Exact, spot: Exact) -> F64 {
+  along = (spot.0 - a.0) * (b.0 - a.0) + (spot.1 - a.1) * (b.1 - a.1)
+  length_squared = (b.0 - a.0) * (b.0 - a.0) + (b.1 - a.1) * (b.1 - a.1)
+  if 0 < along < length_squared {
+    return F64(turn(a, b, spot)).abs() / F64(length_squared).sqrt()
+  }
+
+  end = if along <= 0 { a } else { b }
+  vectors.vec2(F64(end.0 - spot.0), F64(end.1 - spot.1)).length()
+}
+
+fn pixels_to_triangle(a: Exact, b: Exact, c: Exact, spot: Exact) -> F64 {
+  turns = [turn(a, b, spot), turn(b, c, spot), turn(c, a, spot)]
+  if turns.all(own => own > 0) or turns.all(own => own < 0) { return 0 }
+  min(min(distance_to_side(a, b, spot), distance_to_side(b, c, spot)), distance_to_side(c, a, spot))
+    / 1024
+}
+
+// A side goes through the picture, often by a center, and may reach as far as a file can name. The
+// third corner is anywhere from on that side to far away.
+fn random_triangle(edit rng: Rng) -> [Exact; 3] {
+  unit = if rng.chance(0.5) { 512 } else { 1 }
+  (x, y) = (rng.below(4096 / unit) * unit, rng.below(4096 / unit) * unit)
+  (across, down) = (rng.between(-9, 9), rng.between(-9, 9))
+  corners = List.filled_by(3, i => {
+    along = rng.below(1 << rng.below(39)) * if i == 0 { -1 } else { 1 }
+    aside = if i == 2 { rng.below(1 << rng.below(39)) } else { 0 }
+    (i128(x + along * across + aside), i128(y + along * down - aside / 3))
+  })
+
+  first = rng.below(3)
+  [corners[first], corners[(first + 1) % 3], corners[(first + 2) % 3]]
+}
+
+test "a triangle of any size or thinness paints the centers within its reach, and no others" (
+  seed: Int,
+) {
+  var rng = random.new(seed)
+  for _ in 0..20 {
+    [a, b, c] = random_triangle(edit rng)
+    distance = if rng.chance(0.5) { 0.1 } else { 0.1 + rng.float() }
+    places = [in_pixels(a), in_pixels(b), in_pixels(c)]
+    marks = drawing(piece(places, distance: distance)).replace(" ", "")
+    for at, mark in marks.bytes {
+      gap = pixels_to_triangle(a, b, c, (i128(at % 4 * 1024 + 512), i128(at / 4 * 1024 + 512)))
+      if gap <= distance { expect mark == '#' }
+      if gap > distance + 0.002 { expect mark == '.' }
+    }
   }
 }

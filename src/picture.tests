@@ -131,6 +131,16 @@ test "the picture doesn't depend on where its bands begin" {
   expect by_row.flat_map(bytes => copy bytes) == page.render_rows(0, side).bytes
 }
 
+test "skipping the pieces that are far from a row changes nothing" {
+  set_time_limit(120s)
+  var rng = random.new(each(0..12))
+  page = picture_of([samples.random_patch(edit rng)], each(0, 1, 2, 3, 24), 0xffffff)
+  var whole = Band(side, 0, side, 0xffffff)
+  for piece in page.patches[0].pieces(_ => true) { whole.paint(piece, 0) }
+  by_row = List.filled_by(side, row => page.render_rows(row, row + 1).bytes)
+  expect by_row.flat_map(bytes => copy bytes) == whole.to_bytes()
+}
+
 // A rectangle of one color, whose sides are given in pixels at 254 dpi.
 fn tile(name: Str, left: Int, top: Int, right: Int, bottom: Int, color: Color) -> Patch {
   corners = [(left, top), (right, top), (right, bottom), (left, bottom)]
