@@ -135,3 +135,10 @@ test "a triangle of any size or thinness paints the centers within its reach, an
     }
   }
 }
+
+test "a piece is near if a part that strays as far as it may could paint here" {
+  band = Band(1, 0, 1, 0xffffff)
+  (x, y) = each((1.0, 0.0), (-1.0, 0.0), (0.0, 1.0), (0.0, -1.0))
+  expect band.is_near(piece([(0.5 + 6 * x, 0.5 + 6 * y); 3], distance: 3))
+  expect not band.is_near(piece([(0.5 + 7 * x, 0.5 + 7 * y); 3], distance: 3))
+}

@@ -52,6 +52,21 @@ test "the operator is warned if the depth limit leaves a patch coarse" with scen
   })
 }
 
+test "the warning counts the coarse patches and names the first" with scenarios {
+  with_tool(() => {
+    write_file(
+      "bent",
+      tiles.replace("edge e", "edge e 60 8 60 17").replace("edge c", "edge c 9 17 9 8"),
+    )
+    stderr = "coons: warning: --max-depth 1 left 2 patches coarse, starting with west\n"
+    expect run_command("bent -r 10 -o out --max-depth 1") == CommandResult { stderr }
+  })
+}
+
+test "the depth limit is 24 unless it's given" with scenarios {
+  with_tool(() => expect run_command("--help").stdout.contains("(24 by default)"))
+}
+
 test "a file whose patches disagree is rejected, and nothing is saved" with scenarios {
   with_tool(() => {
     write_file("bad", tiles.replace("25.40 0", "25.5 0"))
@@ -70,6 +85,8 @@ test "other failures have their own exit codes" with scenarios {
       expect run_command(arguments).exit_code == 2
     }
 
+    write_file("binary", [0xff])
+    expect run_command("binary -r 1").exit_code == 1
     expect run_command("in -r 1 -o no/folder").exit_code == 3
   })
 }

@@ -180,3 +180,11 @@ test "coarse patches are listed once each, in the file's order, wherever they ar
   // The second needs no splitting, and the last is off the page.
   expect picture_of_tiles(tiles, 4, 2200, max_depth: 1).write_ppm(_ => {}) == [0, 2, 3]
 }
+
+// At 254 dpi, a pixel is 100,000 nm.
+test pixels_in {
+  49_999, 254  => 0
+  50_000, 254  => 1
+  149_999, 254 => 1
+  150_000, 254 => 2
+}

@@ -29,3 +29,19 @@ test "no triangle strays further than its bound" (seed: Int) {
     expect gap.light.max_abs_component() <= bound.light + 1e-12
   }
 }
+
+// The bound is tightest in the middle of a box's diagonal, which random triangles seldom come near.
+test "no diagonal strays further than its bound" (seed: Int) {
+  var rng = random.new(seed)
+  surface = Surface(samples.random_patch(edit rng), 1e-6)
+  for _ in 0..50 {
+    a = vectors.vec2(F64(rng.below(5)), F64(rng.below(5))) / 4
+    b = vectors.vec2(F64(rng.below(5)), F64(rng.below(5))) / 4
+    bound = surface.deviation(a.min(b), a.max(b))
+    for share in [0.25, 0.5, 0.75] {
+      gap = surface.at(a).mix(surface.at(b), share) - surface.at(a.mix(b, share))
+      expect gap.at.length() <= bound.distance + 1e-12
+      expect gap.light.max_abs_component() <= bound.light + 1e-12
+    }
+  }
+}
