@@ -143,9 +143,6 @@ fn find_conflict(patches: [Patch]) -> Conflict? {
   var first_uses = Map<Text, SideRef>()
   for index, patch in patches {
     invariant are_uses(first_uses, patches)
-    invariant every p in 0..index {
-      every i in 0..4 { matches_first(first_uses, patches, p, i) }
-    }
 
     for side in 0..4 {
       invariant every p in 0..index {

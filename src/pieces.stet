@@ -123,7 +123,6 @@ fn Splitter.split(
   if parts.is_empty() { return pieces.push(piece) }
   for at, part in parts {
     invariant pieces.size <= (old pieces).size + at * most_pieces(@max_depth - depth - 1)
-    invariant every own in old pieces { includes(pieces, own) }
     invariant every own in pieces {
       includes(old pieces, own) or includes(@tiles(parts[..at], depth + 1), own)
     }
@@ -133,10 +132,6 @@ fn Splitter.split(
         or any dropped: Piece { not matters(dropped) and @leads_to(dropped, tile) }
     }
 
-    prove identical(
-      @tiles(parts[..at + 1], depth + 1),
-      @tiles(parts[..at], depth + 1) + @tiles([part], depth + 1),
-    )
     @split(part, depth + 1, matters, edit pieces)
   }
 }

@@ -30,7 +30,6 @@ pub fn Seam.new(edge: Edge, settings: Settings) -> Seam {
   claim identical(result.stop(0), Curve(edge, settings.pixels_per_nanometer).start)
   claim identical(result.stop(edge_ticks), Curve(edge, settings.pixels_per_nanometer).end)
 
-  proof edge_is_halvable(settings.max_depth)
   is_reversed = edge.reversed() < edge
   curve = Curve(if is_reversed { edge.reversed() } else { edge }, settings.pixels_per_nanometer)
   cuts = cuts_between(curve, 0, edge_ticks, settings.max_depth)
@@ -44,35 +43,10 @@ pub proof fn both_sides_split_alike(edge: Edge, settings: Settings) {
     or Seam(edge, settings).is_reversed != Seam(edge.reversed(), settings).is_reversed
 }
 
-// So the two patches along an edge take the very same steps, in opposite directions. An edge that's
-// its own reverse doubles back on itself, and both patches go the same way along it.
-pub proof fn both_sides_cancel(edge: Edge, settings: Settings, probe: Probe) {
-  require edge != edge.reversed()
-  claim Seam(edge, settings).count(probe) == -Seam(edge.reversed(), settings).count(probe)
-
-  both_sides_split_alike(edge, settings)
-  same_count(
-    Seam(edge, settings),
-    Seam(edge.reversed(), settings),
-    probe,
-    0,
-    Seam(edge, settings).cuts,
-    edge_ticks,
-  )
-}
-
+// The two patches along an edge take the very same steps, whichever way each goes along it.
 pub proof fn seams_match(a: Edge, b: Edge, settings: Settings) {
   require a == b or a == b.reversed()
   claim Seam(a, settings).matches(Seam(b, settings), a == b)
-
-  both_sides_split_alike(b, settings)
-  if a != b {
-    prove every probe: Probe {
-      Seam(a, settings).count(probe) == -Seam(b, settings).count(probe)
-    } by {
-      both_sides_cancel(b, settings, probe)
-    }
-  }
 }
 
 // Returns the point at the patch's parameter, if the edge is split there.

@@ -79,7 +79,6 @@ proof fn edge_follows_cuts(
   require splitter.is_stop(a, edge, 0), splitter.is_stop(b, edge, edge_ticks)
   claim splitter.count_side(probe, a, b, splitter.max_depth) == splitter.seams[edge].count(probe)
 
-  seam.edge_is_halvable(splitter.max_depth)
   side_follows_cuts(splitter, probe, edge, a, b, 0, edge_ticks, splitter.max_depth)
   seam.halving_finds_every_cut(splitter.seams[edge], probe)
 }
@@ -103,7 +102,6 @@ proof fn side_follows_cuts(
   if levels > 0 {
     tick = (from + to) / 2
     prove middle_on_border(a, b) == some(edge * edge_ticks + tick)
-    prove (splitter.cut(a, b) is not none) == splitter.seams[edge].is_cut(tick)
     if splitter.cut(a, b) is some(middle) {
       side_follows_cuts(splitter, probe, edge, a, middle, from, tick, levels - 1)
       side_follows_cuts(splitter, probe, edge, middle, b, tick, to, levels - 1)

@@ -22,26 +22,6 @@ pub spec fn is_halvable(ticks: Int, levels: Int) -> Bool {
   ticks > 0 and (levels <= 0 or (ticks % 2 == 0 and is_halvable(ticks / 2, levels - 1)))
 }
 
-pub proof fn edge_is_halvable(levels: Depth) {
-  claim is_halvable(edge_ticks, levels)
-
-  power_is_halvable(40, levels)
-}
-
-proof fn power_is_halvable(bits: Depth, levels: Depth) {
-  require levels <= bits
-  claim is_halvable(1 << bits, levels)
-
-  if levels > 0 { power_is_halvable(bits - 1, levels - 1) }
-}
-
-proof fn same_count(a: Seam, b: Seam, probe: Probe, from: Tick, cuts: [Tick], to: Tick) {
-  require identical(a.curve, b.curve)
-  claim a.count_through(probe, from, cuts, to) == b.count_through(probe, from, cuts, to)
-
-  if cuts.last() is some(last) { same_count(a, b, probe, from, cuts[..cuts.size - 1], last) }
-}
-
 // The same count for a span of the patch's parameters, if it's halved for as long as there's a cut
 // in the middle. That's how the pieces find the cuts.
 pub spec fn Seam.count_halves(self, probe: Probe, from: Tick, to: Tick, levels: Int) -> Int {
@@ -53,7 +33,6 @@ pub spec fn Seam.count_halves(self, probe: Probe, from: Tick, to: Tick, levels: 
 pub proof fn halving_finds_every_cut(seam: Seam, probe: Probe) {
   claim seam.count_halves(probe, 0, edge_ticks, seam.max_depth) == seam.count(probe)
 
-  edge_is_halvable(seam.max_depth)
   halving_finds(seam, probe, 0, edge_ticks, seam.max_depth, 0, seam.cuts.size)
 }
 
@@ -80,9 +59,6 @@ proof fn halving_finds(
 
   middle = (from + to) / 2
   if seam.cuts[first..end].find_where(cut => cut == middle) is some(at) {
-    prove seam.cuts[first..end][..at] == seam.cuts[first..first + at]
-    prove seam.cuts[first..end][at + 1..] == seam.cuts[first + at + 1..end]
-    prove seam.cuts[first + at] == middle
     halving_finds(seam, probe, from, middle, levels - 1, first, first + at)
     halving_finds(seam, probe, middle, to, levels - 1, first + at + 1, end)
     counts_add(seam, probe, from, seam.cuts[first..end], to, at)
