@@ -25,7 +25,8 @@
 - Patches that touch along edges with different names may differ in color there, and still leave no
   gap.
 - Where a patch folds over itself, the part with the greater v + u/8 is on top. u runs from 0 to 1
-  along its first edge, and v along its second.
+  along its first edge, and v along its second. Within a fifth of a pixel of where that part ends or
+  creases, the one under it may show instead.
 - Lengths are rounded to a millionth of a millimeter before edges are compared.
 - A length is at most 1,000,000 mm either way, the resolution is a whole number up to 100,000 dpi,
   and each side of the picture is from 1 to 1,000,000 pixels.
