@@ -50,6 +50,12 @@ test "paper is white, and an edge is straight, unless the file says otherwise" {
   expect top.end_handle == Place { x: 20_000_000, y: 0 }
 }
 
+test "a straight edge agrees with the same edge, written with its handles" {
+  text = two_patches.replace("30 30 #0000FF", "30 10 #0000FF").replace("3e1 30", "30 10")
+  straight = text.replace("seam 35 10 25.5 20", "seam")
+  expect parse(straight.replace("25.5 20 35 10", "30 6.666666667 30 3.333333333")) succeeds
+}
+
 test "a disagreement names both patches" {
   both = "20: patches west (line 6) and east share edge seam but disagree on"
   expect mistake_after("30.0 0", "30.000001 0") == "{both} its endpoints"
