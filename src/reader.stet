@@ -123,10 +123,15 @@ fn parse_side(line: Line, corner: Corner, next: Corner) -> Side {
   Side { corner, edge_name: line.words[1], start_handle, end_handle }
 }
 
-// The handle of a straight edge.
+// The handle of a straight edge. It's rounded as a length in the file is, so that the two agree.
 fn third_toward(from: Place, to: Place) -> Place {
+  claim is_nearest_third(result.x - from.x, to.x - from.x)
+  claim is_nearest_third(result.y - from.y, to.y - from.y)
+
   Place { x: (2 * from.x + to.x) / 3, y: (2 * from.y + to.y) / 3 }
 }
+
+spec fn is_nearest_third(part: Int, whole: Int) -> Bool { -1 <= 3 * part - whole <= 1 }
 
 fn Line.place(self, x: Str, y: Str) -> Place { Place { x: @length(x), y: @length(y) } }
 
