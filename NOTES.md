@@ -27,7 +27,8 @@
 - Where a patch folds over itself, the part with the greater v + u/8 is on top. u runs from 0 to 1
   along its first edge, and v along its second. Within a fifth of a pixel of where that part ends or
   creases, the one under it may show instead.
-- Lengths are rounded to a millionth of a millimeter before edges are compared.
+- Lengths are rounded to a millionth of a millimeter before edges are compared. A straight edge has
+  its handles at its thirds, rounded likewise, and only agrees with an edge that has them there.
 - A length is at most 1,000,000 mm either way, the resolution is a whole number up to 100,000 dpi,
   and each side of the picture is from 1 to 1,000,000 pixels.
 - A file needs at least one patch, and no two patches may have the same name. Any number of sides may

@@ -128,7 +128,7 @@ fn third_toward(from: Place, to: Place) -> Place {
   claim is_nearest_third(result.x - from.x, to.x - from.x)
   claim is_nearest_third(result.y - from.y, to.y - from.y)
 
-  Place { x: (2 * from.x + to.x) / 3, y: (2 * from.y + to.y) / 3 }
+  Place { x: (2 * from.x + to.x + 1).floor_div(3), y: (2 * from.y + to.y + 1).floor_div(3) }
 }
 
 spec fn is_nearest_third(part: Int, whole: Int) -> Bool { -1 <= 3 * part - whole <= 1 }
