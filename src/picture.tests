@@ -3,7 +3,7 @@ import vectors { Vec2, vec2 }
 import ./mesh { Corner, Edge, Mesh, Patch, Place, Side }
 import ./model
 import ./reader { Page }
-import ./samples
+import ./samples { place }
 
 // A page of 40 mm at this resolution is two bands high.
 const dpi = 50
@@ -187,4 +187,16 @@ test pixels_in {
   50_000, 254  => 1
   149_999, 254 => 1
   150_000, 254 => 2
+}
+
+// How many pieces it takes to paint a picture of 4 by 4 pixels, if a millimeter is a pixel.
+fn pieces_in_close_up(patch: Patch) -> Int {
+  band = Band(4, 0, 4, 0xffffff)
+  Splitter(patch, samples.settings(max_depth: 40)).pieces(piece => band.is_near(piece)).size
+}
+
+test "a large bow tie of one color is little work where it crosses" {
+  far = 100_000
+  places = [place(-far, -far), place(far, -far), place(-far, far), place(far, far)]
+  expect pieces_in_close_up(samples.straight_patch("bow tie", places, [0; 4])) < 10_000
 }
