@@ -200,3 +200,12 @@ test "a large bow tie of one color is little work where it crosses" {
   places = [place(-far, -far), place(far, -far), place(-far, far), place(far, far)]
   expect pieces_in_close_up(samples.straight_patch("bow tie", places, [0; 4])) < 10_000
 }
+
+// A curve takes about √size steps, and a patch may be collapsed so that a few whole curves of it
+// lie in the picture. But the work mustn't grow faster than that, whatever its edges and colors.
+test "the work in a close-up grows no faster than the square root of a patch's size" (seed: Int) {
+  var rng = random.new(seed)
+  for far in [10_000, 1_000_000] {
+    expect pieces_in_close_up(samples.plain_patch(far, edit rng)) <= 100 * far.isqrt()
+  }
+}

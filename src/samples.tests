@@ -105,3 +105,23 @@ pub fn random_grid(edit rng: Rng) -> List<Patch> {
     Patch { name: "{first}", sides }
   })
 }
+
+// Its corners, and the handles of any edge that isn't straight, are 0 or `far` millimeters from the
+// origin each way. So it's often collapsed or crossed there. It has one or two colors, so that many
+// of its edges have neither a bend nor a blend.
+pub fn plain_patch(far: Int, edit rng: Rng) -> Patch {
+  is_collapsed = rng.chance(0.3)
+  places = List.filled_by(12, _ => {
+    x = far * (rng.below(3) - 1)
+    place(x, if is_collapsed { x } else { far * (rng.below(3) - 1) })
+  })
+
+  palette: [Color; 2] = [0x206080, if rng.chance(0.5) { 0x206080 } else { 0xe0a040 }]
+  colors = mesh.per_side(_ => palette[rng.below(2)])
+  var patch = straight_patch("plain", mesh.per_side(i => places[i]), colors)
+  for i, edit side in patch.sides {
+    if rng.chance(0.2) { (side.start_handle, side.end_handle) = (places[4 + i], places[8 + i]) }
+  }
+
+  patch
+}
