@@ -6,7 +6,7 @@
 part proofs/pieces
 
 import shading { Rgb }
-import vectors
+import vectors { Vec2 }
 import ./curve { Point }
 import ./mesh { Patch, SideIndex }
 import ./probe { Probe }
@@ -209,11 +209,18 @@ fn middle_on_border(a: Vertex, b: Vertex) -> Rim? {
 fn Splitter.is_fine_side(self, a: Vertex, b: Vertex) -> Bool {
   if not quality.is_small_step(a.levels, b.levels) { return false }
 
-  // Unlike a vector's `min` and `max`, these give one answer in either order, for any floats.
-  low = vectors.vec2(min(a.uv.x, b.uv.x), min(a.uv.y, b.uv.y))
-  high = vectors.vec2(max(a.uv.x, b.uv.x), max(a.uv.y, b.uv.y))
+  (low, high) = box_around(a.uv, b.uv)
+  (top_left, bottom_right) = box_around(a.point.at, b.point.at)
+  span = (high - low).max_abs_component()
+  if not quality.is_short((bottom_right - top_left).length(), span) { return false }
+
   deviation = @surface.deviation(low, high)
   deviation.distance <= quality.side_flatness and deviation.light <= quality.side_evenness
+}
+
+// Unlike a vector's `min` and `max`, this gives one answer in either order, for any floats.
+fn box_around(a: Vec2<F64>, b: Vec2<F64>) -> (Vec2<F64>, Vec2<F64>) {
+  (vectors.vec2(min(a.x, b.x), min(a.y, b.y)), vectors.vec2(max(a.x, b.x), max(a.y, b.y)))
 }
 
 fn Splitter.vertex_at(self, uv: Uv) -> Vertex { Vertex(uv, @surface.at(uv)) }

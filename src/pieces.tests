@@ -29,7 +29,7 @@ fn walk(edit lines: Map<(Exact, Exact), Int>, from: Point, to: Point) {
   lines.get_or_insert((exact(to), exact(from)), 0) -= 1
 }
 
-test "a flat patch of one color is two triangles" {
+test "a small flat patch of one color is two triangles" {
   expect all_pieces(square("", "#000000"), 24).size == 2
 }
 

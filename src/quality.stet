@@ -18,6 +18,12 @@ pub const evenness = 1 / (255 * 12.92)
 pub const side_flatness = flatness / 2
 pub const side_evenness = evenness / 2
 
+// A side that's straight and of one color is still split if it's long. Otherwise a twisted patch
+// would be cut into slivers beside it, which each cross many bands and reach far off the page.
+// `span` is the side's share of the patch's parameters. Counting that gives an edge about √(length)
+// cuts, as a bend does.
+pub fn is_short(pixels: F64, span: F64) -> Bool { pixels * span <= 64 }
+
 // How much a piece's corners may differ in any channel, in sRGB levels.
 pub const color_step: F32 = 8
 

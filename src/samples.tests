@@ -120,7 +120,9 @@ pub fn plain_patch(far: Int, edit rng: Rng) -> Patch {
   colors = mesh.per_side(_ => palette[rng.below(2)])
   var patch = straight_patch("plain", mesh.per_side(i => places[i]), colors)
   for i, edit side in patch.sides {
-    if rng.chance(0.2) { (side.start_handle, side.end_handle) = (places[4 + i], places[8 + i]) }
+    if rng.chance(0.2) {
+      (side.start_handle, side.end_handle) = (places[4 + i], places[8 + i])
+    }
   }
 
   patch

@@ -76,9 +76,11 @@ fn cuts_between(curve: Curve, from: Tick, to: Tick, levels_left: Depth) -> List<
 }
 
 fn is_fine(curve: Curve, from: F64, to: F64) -> Bool {
+  (start, end) = (curve.at(from), curve.at(to))
   acceleration = max(curve.acceleration(from).at.length(), curve.acceleration(to).at.length())
   acceleration * (to - from) * (to - from) / 8 <= quality.side_flatness
-    and quality.is_small_step(curve.at(from).levels(), curve.at(to).levels())
+    and quality.is_short((end.at - start.at).length(), to - from)
+    and quality.is_small_step(start.levels(), end.levels())
 }
 
 // The rest is for claims. This turns a patch's parameter into the seam's own.

@@ -20,6 +20,12 @@ test "an edge is split for its bend or its color, down to the limit" {
   expect Seam(arch(900, 0), settings(max_depth: 0)).cuts.is_empty()
 }
 
+test "a long edge is split even if it's straight and of one color" {
+  line =
+    samples.straight_patch("line", [place(0, 0), place(900, 0), place(0, 0), place(0, 0)], [0; 4])
+  expect Seam(line.edge(0), settings()).cuts == [edge_ticks / 4, edge_ticks / 2, 3 * edge_ticks / 4]
+}
+
 test "both directions find the same points, and only at the cuts" (seed: Int) {
   var rng = random.new(seed)
   edge = samples.random_edge(edit rng)
