@@ -159,6 +159,20 @@ test "close-ups at a press resolution and beyond show the right colors" {
   expect tally.bare > 100 and tally.overlapped > 100 and tally.folded > 100
 }
 
+// The small ones are seen whole. The large ones are split for their length, and are seen where they
+// cross or collapse, which is on a pixel's center.
+test "patches with straight edges and few colors show the right colors" {
+  set_time_limit(120s)
+  (far, dpi) = each((1, 254), (100, 254), (500, 2400))
+  var rng = random.new(far), tally = Tally {}
+  for _ in 0..40 {
+    patch = samples.plain_patch(far, edit rng)
+    tally.judge(framed([patch], vec2(0.0, 0.0), 1, dpi, 21), dpi, 21)
+  }
+
+  expect tally.bare > 1000 and tally.painted > 1000 and tally.folded > 100
+}
+
 // These have no area, and run through the centers of pixels, so rounding decides what's inside.
 test "a patch that's collapsed onto a line shows the colors that it has there" {
   (across, down) = each((1, 0), (1, 1), (3, 1), (2, -1), (2, 5), (7, 3))
