@@ -1,4 +1,5 @@
 import random
+import tasks
 import vectors { Vec2, vec2 }
 import ./mesh { Corner, Edge, Mesh, Patch, Place, Side }
 import ./model
@@ -208,4 +209,21 @@ test "the work in a close-up grows no faster than the square root of a patch's s
   for far in [10_000, 1_000_000] {
     expect pieces_in_close_up(samples.plain_patch(far, edit rng)) <= 100 * far.isqrt()
   }
+}
+
+// Draws a picture of 4,001 pixels by 1, with the origin at its center. A pixel is 1.016 mm.
+fn expect_row_within_2_megabytes(patch: Patch) {
+  page = Page { width: 4001 * 1_016_000, height: 1_016_000, paper: 0xffffff }
+  patches =
+    samples.moved([patch], at => Place { x: at.x + page.width / 2, y: at.y + page.height / 2 })
+  strip = Picture(Artwork { page, mesh: Mesh(patches) }, 25, 40)
+  expect tasks.isolated(
+    limits: tasks.Limits { memory: 2 << 20 },
+    () => strip.render_rows(0, 1),
+  ) succeeds
+}
+
+test "a patch that's collapsed onto a row doesn't fill memory" {
+  places = [place(-2000, 0), place(2000, 0), place(-2000, 0), place(2000, 0)]
+  expect_row_within_2_megabytes(samples.straight_patch("line", places, [0; 4]))
 }
