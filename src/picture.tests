@@ -227,3 +227,17 @@ test "a patch that's collapsed onto a row doesn't fill memory" {
   places = [place(-2000, 0), place(2000, 0), place(-2000, 0), place(2000, 0)]
   expect_row_within_2_megabytes(samples.straight_patch("line", places, [0; 4]))
 }
+
+test "a band's memory doesn't depend on how many pieces it gets" (seed: Int) {
+  var rng = random.new(seed)
+  patch = if rng.chance(0.5) {
+    samples.random_patch(edit rng)
+  } else {
+    samples.plain_patch(20, edit rng)
+  }
+
+  squeeze = 1 << rng.below(20)
+  expect_row_within_2_megabytes(
+    samples.moved([patch], at => Place { x: at.x * 20, y: at.y / squeeze })[0]
+  )
+}
