@@ -38,12 +38,15 @@ fn Pixel.covers(self, below: Pixel) -> Bool {
   if @gap != below.gap { @gap < below.gap } else { @height > below.height }
 }
 
-pub type Band { width: Size, top: Size, bottom: Size, pixels: List<Pixel> }
+// The rows `top..bottom` of the picture.
+pub data Window { width: Size, top: Size, bottom: Size }
 
-// The rows `top..bottom`, unpainted.
+pub type Band { pub readonly window: Window, pixels: List<Pixel> }
+
+// It starts unpainted.
 pub fn Band.new(width: Size, top: Size, bottom: Size, paper: Color) -> Band {
   bare = Pixel { color: shading.srgb(paper), layer: 0, gap: F32.infinity(), height: 0 }
-  Band { width, top, bottom, pixels: List.filled(width * (bottom - top), bare) }
+  Band { window: Window { width, top, bottom }, pixels: List.filled(width * (bottom - top), bare) }
 }
 
 // All fine pieces reach equally far, or a straight border would come out ragged.
@@ -58,7 +61,7 @@ fn centers_between(low: F64, high: F64, first: Int, end: Int) -> (Int, Int) {
 
 // Returns false only if neither the piece nor any part that it's split into could paint a pixel
 // here.
-pub fn Band.is_near(self, piece: Piece) -> Bool {
+pub fn Window.is_near(self, piece: Piece) -> Bool {
   [a, b, c] = piece.corners
   margin = 2 * reach_of(piece)  // A part lies within the piece's reach, and has its own.
   low = a.point.at.min(b.point.at).min(c.point.at)
@@ -79,18 +82,18 @@ pub fn Band.paint(edit self, piece: Piece, layer: Size) {
   reach = reach_of(piece)
   highest = min(min(a.point.at.y, b.point.at.y), c.point.at.y)
   lowest = max(max(a.point.at.y, b.point.at.y), c.point.at.y)
-  (top, bottom) = centers_between(highest - reach, lowest + reach, @top, @bottom)
+  (top, bottom) = centers_between(highest - reach, lowest + reach, @window.top, @window.bottom)
   for row in top..bottom {
     y = F64(row) + 0.5
     (from, to) = triangle.extent_between(y - reach, y + reach)
-    (left, right) = centers_between(from - reach, to + reach, 0, @width)
+    (left, right) = centers_between(from - reach, to + reach, 0, @window.width)
     for column in left..right {
       (shares, gap) = triangle.nearest(vectors.vec2(F64(column) + 0.5, y))
       if gap > reach { continue }
       point = a.point * shares.x + b.point * shares.y + c.point * shares.z
       uv = a.uv * shares.x + b.uv * shares.y + c.uv * shares.z
       painted = Pixel { color: point.color(), layer, gap: F32(gap), height: height_at(uv) }
-      edit pixel = @pixels[(row - @top) * @width + column]
+      edit pixel = @pixels[(row - @window.top) * @window.width + column]
       if painted.covers(pixel) { pixel = painted }
     }
   }

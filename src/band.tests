@@ -17,7 +17,7 @@ fn piece(places: [(F64, F64); 3], lights: [F64; 3] = [0, 0, 0], distance: F64 = 
 // Shows which pixels of a 4 by 4 picture a piece paints.
 fn drawing(drawn: Piece) -> Text {
   var band = Band(4, 0, 4, 0xffffff)
-  if band.is_near(drawn) { band.paint(drawn, 1) }
+  if band.window.is_near(drawn) { band.paint(drawn, 1) }
   marks = band.to_bytes().chunks(3).map(rgb => if rgb[1] == 255 { "." } else { "#" })
   marks.chunks(4).map(row => row.join("")).join(" ")
 }
@@ -139,6 +139,6 @@ test "a triangle of any size or thinness paints the centers within its reach, an
 test "a piece is near if a part that strays as far as it may could paint here" {
   band = Band(1, 0, 1, 0xffffff)
   (x, y) = each((1.0, 0.0), (-1.0, 0.0), (0.0, 1.0), (0.0, -1.0))
-  expect band.is_near(piece([(0.5 + 6 * x, 0.5 + 6 * y); 3], distance: 3))
-  expect not band.is_near(piece([(0.5 + 7 * x, 0.5 + 7 * y); 3], distance: 3))
+  expect band.window.is_near(piece([(0.5 + 6 * x, 0.5 + 6 * y); 3], distance: 3))
+  expect not band.window.is_near(piece([(0.5 + 7 * x, 0.5 + 7 * y); 3], distance: 3))
 }

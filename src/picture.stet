@@ -2,7 +2,7 @@
 import parallel
 import ./band { Band }
 import ./mesh { Color, Mesh, Nanometers, Patch }
-import ./pieces { Splitter }
+import ./pieces { Piece, Receiver, Splitter }
 import ./quality { Depth, Settings }
 import ./reader { Artwork }
 import ./seam
@@ -116,11 +116,31 @@ type Rows { bytes: List<u8>, coarse_patches: List<Int> }
 
 fn Picture.render_rows(self, top: Size, bottom: Size) -> Rows {
   var band = Band(@width, top, bottom, @paper), coarse_patches = List<Int>()
+  window = band.window
   for index, patch in @patches {
-    pieces = patch.pieces(piece => band.is_near(piece))
-    for piece in pieces { band.paint(piece, index) }
-    if not pieces.all(piece => piece.is_fine()) { coarse_patches.push(index) }
+    var painter = Painter { band, layer: index }
+    patch.send_pieces(piece => window.is_near(piece), edit painter)
+    if painter.saw_coarse_piece { coarse_patches.push(index) }
+    band = take painter.band
   }
 
   Rows { bytes: band.to_bytes(), coarse_patches }
+}
+
+// Paints one patch's pieces on a band.
+type Painter {
+  band: Band,
+  layer: Size,
+  saw_coarse_piece: Bool = false,
+  pieces: ProofOnly<List<Piece>> = proof_only([]),
+}
+
+Painter is Receiver {
+  spec fn received(self) -> [Piece] { @pieces }
+
+  fn receive(edit self, piece: Piece) {
+    @band.paint(piece, @layer)
+    if not piece.is_fine() { @saw_coarse_piece = true }
+    @pieces = proof_only(@pieces + [piece])
+  }
 }

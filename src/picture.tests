@@ -137,7 +137,7 @@ test "skipping the pieces that are far from a row changes nothing" {
   var rng = random.new(each(0..12))
   page = picture_of([samples.random_patch(edit rng)], each(0, 1, 2, 3, 24), 0xffffff)
   var whole = Band(side, 0, side, 0xffffff)
-  for piece in page.patches[0].pieces(_ => true) { whole.paint(piece, 0) }
+  for piece in samples.pieces_of(page.patches[0], _ => true) { whole.paint(piece, 0) }
   by_row = List.filled_by(side, row => page.render_rows(row, row + 1).bytes)
   expect by_row.flat_map(bytes => copy bytes) == whole.to_bytes()
 }
@@ -192,8 +192,11 @@ test pixels_in {
 
 // How many pieces it takes to paint a picture of 4 by 4 pixels, if a millimeter is a pixel.
 fn pieces_in_close_up(patch: Patch) -> Int {
-  band = Band(4, 0, 4, 0xffffff)
-  Splitter(patch, samples.settings(max_depth: 40)).pieces(piece => band.is_near(piece)).size
+  window = band.Window { width: 4, top: 0, bottom: 4 }
+  samples.pieces_of(
+    Splitter(patch, samples.settings(max_depth: 40)),
+    piece => window.is_near(piece),
+  ).size
 }
 
 test "a large bow tie of one color is little work where it crosses" {

@@ -61,22 +61,29 @@ pub fn Splitter.new(patch: Patch, settings: Settings) -> Splitter {
   }
 }
 
+// Takes each piece as it's found. They aren't gathered first, since a thin or collapsed patch can
+// have millions in one row of pixels.
+pub trait Receiver {
+  spec received(self) -> [Piece]
+  receive(edit self, piece: Piece)
+    claim identical(@received(), (old self).received() + [piece])
+}
+
 // A piece that doesn't matter is dropped, along with all that it would be split into.
-pub fn Splitter.pieces(self, matters: pure fn(Piece) -> Bool) -> List<Piece> {
-  claim every piece in result { piece.depth <= @max_depth }
-  claim result.size <= 2 * most_pieces(@max_depth)
-  claim every piece in result { includes(@tiling(), piece) }
+pub fn Splitter.send_pieces<R: Receiver>(self, matters: pure fn(Piece) -> Bool, edit to: R) {
+  proved require to.received().is_empty()
+  claim every piece in to.received() { piece.depth <= @max_depth }
+  claim to.received().size <= 2 * most_pieces(@max_depth)
+  claim every piece in to.received() { includes(@tiling(), piece) }
   claim every tile in @tiling() {
-    includes(result, tile)
+    includes(to.received(), tile)
       or any dropped: Piece { not matters(dropped) and @leads_to(dropped, tile) }
   }
 
   [a, b, c, d] = @corners()
-  var pieces = List<Piece>()
   prove identical(@tiling(), @tiles([[a, b, c]], 0) + @tiles([[a, c, d]], 0))
-  @split([a, b, c], 0, matters, edit pieces)
-  @split([a, c, d], 0, matters, edit pieces)
-  pieces
+  @split([a, b, c], 0, matters, edit to)
+  @split([a, c, d], 0, matters, edit to)
 }
 
 fn Splitter.corners(self) -> [Vertex; 4] {
@@ -93,46 +100,47 @@ spec fn most_pieces(levels: Int) -> Int {
   if levels <= 0 { 1 } else { 4 * most_pieces(levels - 1) }
 }
 
-fn Splitter.split(
+fn Splitter.split<R: Receiver>(
   self,
   corners: [Vertex; 3],
   depth: Depth,
   matters: pure fn(Piece) -> Bool,
-  edit pieces: List<Piece>,
+  edit to: R,
 ) {
   proved require depth <= @max_depth
-  proved require every piece in pieces { piece.depth <= @max_depth }
-  claim every piece in pieces { piece.depth <= @max_depth }
-  claim pieces.size <= (old pieces).size + most_pieces(@max_depth - depth)
-  claim every piece in old pieces { includes(pieces, piece) }
-  claim every piece in pieces {
-    includes(old pieces, piece) or includes(@tiles([corners], depth), piece)
+  proved require every piece in to.received() { piece.depth <= @max_depth }
+  claim every piece in to.received() { piece.depth <= @max_depth }
+  claim to.received().size <= (old to).received().size + most_pieces(@max_depth - depth)
+  claim every piece in (old to).received() { includes(to.received(), piece) }
+  claim every piece in to.received() {
+    includes((old to).received(), piece) or includes(@tiles([corners], depth), piece)
   }
 
   claim every tile in @tiles([corners], depth) {
-    includes(pieces, tile)
+    includes(to.received(), tile)
       or any dropped: Piece { not matters(dropped) and @leads_to(dropped, tile) }
   }
 
   piece = @piece(corners, depth)
   if not matters(piece) { return }
 
-  if depth == @max_depth { return pieces.push(piece) }
+  if depth == @max_depth { return to.receive(piece) }
 
   parts = @parts_of(piece)
-  if parts.is_empty() { return pieces.push(piece) }
+  if parts.is_empty() { return to.receive(piece) }
   for at, part in parts {
-    invariant pieces.size <= (old pieces).size + at * most_pieces(@max_depth - depth - 1)
-    invariant every own in pieces {
-      includes(old pieces, own) or includes(@tiles(parts[..at], depth + 1), own)
+    invariant to.received().size
+      <= (old to).received().size + at * most_pieces(@max_depth - depth - 1)
+    invariant every own in to.received() {
+      includes((old to).received(), own) or includes(@tiles(parts[..at], depth + 1), own)
     }
 
     invariant every tile in @tiles(parts[..at], depth + 1) {
-      includes(pieces, tile)
+      includes(to.received(), tile)
         or any dropped: Piece { not matters(dropped) and @leads_to(dropped, tile) }
     }
 
-    @split(part, depth + 1, matters, edit pieces)
+    @split(part, depth + 1, matters, edit to)
   }
 }
 

@@ -6,7 +6,7 @@ import ./samples { settings }
 
 fn all_pieces(patch: Patch, max_depth: Depth, pixels_per_millimeter: F64 = 1) -> List<Piece> {
   pixels_per_nanometer = pixels_per_millimeter / 1e6
-  Splitter(patch, Settings { pixels_per_nanometer, max_depth }).pieces(_ => true)
+  samples.pieces_of(Splitter(patch, Settings { pixels_per_nanometer, max_depth }), _ => true)
 }
 
 // A square of 30 mm, with the given handles on its bottom edge and color at its third corner.

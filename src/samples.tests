@@ -1,6 +1,7 @@
-// Shapes for the tests of several modules.
+// Shapes and helpers for the tests of several modules.
 import random { Rng }
 import ./mesh { Color, Corner, Edge, Patch, Place, Side }
+import ./pieces { Piece, Receiver, Splitter }
 import ./quality { Depth, Settings }
 
 // At this scale, a millimeter is a pixel.
@@ -126,4 +127,17 @@ pub fn plain_patch(far: Int, edit rng: Rng) -> Patch {
   }
 
   patch
+}
+
+type Gatherer { pieces: List<Piece> = [] }
+
+Gatherer is Receiver {
+  spec fn received(self) -> [Piece] { @pieces }
+  fn receive(edit self, piece: Piece) { @pieces.push(piece) }
+}
+
+pub fn pieces_of(splitter: Splitter, matters: pure fn(Piece) -> Bool) -> List<Piece> {
+  var gatherer = Gatherer {}
+  splitter.send_pieces(matters, edit gatherer)
+  gatherer.pieces
 }
