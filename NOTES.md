@@ -7,7 +7,9 @@
   numbers or inks would show darker middle tones.
 - **What if the depth limit stops a piece that isn't flat yet?** The limit and "every pixel inside
   is painted" both still hold. So the paint spreads past the mesh by as much as the piece may be
-  off, and the operator is warned.
+  off, and the operator is warned. That paint doesn't cover other patches. So an earlier patch may
+  show along a coarse patch's curved edge, even as a hairline where it touches another along an edge
+  with a different name. Should such a picture be refused instead?
 
 ## Rules that must always hold
 1. Every pixel whose center lies inside the mesh is painted.
@@ -23,7 +25,7 @@
 - Pixels aren't anti-aliased. One whose center is up to a fifth of a pixel outside the mesh may be
   painted.
 - Patches that touch along edges with different names may differ in color there, and still leave no
-  gap.
+  gap. Unless there's a warning, no earlier patch shows between them either.
 - Where a patch folds over itself, the part with the greater v + u/8 is on top. u runs from 0 to 1
   along its first edge, and v along its second. Within a fifth of a pixel of where that part ends or
   creases, the one under it may show instead.
@@ -33,4 +35,5 @@
   and each side of the picture is from 1 to 1,000,000 pixels.
 - A file needs at least one patch, and no two patches may have the same name. Any number of sides may
   share an edge, even two of one patch.
-- A saved picture replaces the old file whole or not at all, and never replaces the mesh.
+- A saved picture replaces the old file whole or not at all, and never replaces the mesh. A run
+  that's interrupted leaves a hidden part of a picture beside it, until that name is next saved.

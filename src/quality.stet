@@ -1,8 +1,8 @@
 // How finely patches are split.
 import shading { Rgb }
 
-// Beside a long straight side, each level only halves the error, so the largest patches need nearly
-// this many. An F64 parameter still has digits to spare.
+// Beside a side that isn't split, each level only halves the error, so the largest patches need
+// nearly this many. An F64 parameter still has digits to spare.
 pub type Depth = Int where 0 <= it <= 40, "must be from 0 to 40"
 
 pub data Settings { pixels_per_nanometer: F64, max_depth: Depth }
