@@ -1,15 +1,7 @@
 # Notes
 
 ## Open questions
-- **What does the designers' format look like?** SPEC.md gives no grammar or sample, so README.md
-  defines one, in millimeters and sRGB. Two patches claim to share an edge by giving it one name.
-- **In which space does their tool blend?** We blend in linear light. A tool that blends sRGB
-  numbers or inks would show darker middle tones.
-- **What if the depth limit stops a piece that isn't flat yet?** The limit and "every pixel inside
-  is painted" both still hold. So the paint spreads past the mesh by as much as the piece may be
-  off, and the operator is warned. That paint doesn't cover other patches. So an earlier patch may
-  show along a coarse patch's curved edge, even as a hairline where it touches another along an edge
-  with a different name. Should such a picture be refused instead?
+None.
 
 ## Rules that must always hold
 1. Every pixel whose center lies inside the mesh is painted.
@@ -19,8 +11,20 @@
 5. A file in which two patches disagree about an edge that they share is rejected, and the message
    names both.
 6. The proof shows the designer's colors in the designer's places, and bare paper elsewhere.
+7. The plates are in register. For one file, resolution and depth limit, each pixel has one set of
+   percentages, and the proof, every plate and the ink limit all come from it.
+8. Rules 1 to 6 hold for inks too, in the proof and on every plate. A plate's bare paper is white.
+9. A file without inks gives the same picture as before there were inks, byte for byte, and about as
+   fast.
+10. Where a patch has an ink at 0 in all four corners, its plate is exactly white, and at 100 exactly
+    black. A patch whose corners all total the ink limit or less is never marked.
 
 ## Other rules
+- A file without inks is blended in linear light.
+- If the depth limit stops a piece that isn't flat yet, its paint spreads past the mesh by as much as
+  the piece may be off. That paint doesn't cover other patches. So an earlier patch may show along a
+  coarse patch's curved edge, even as a hairline where it touches another along an edge with a
+  different name. Spread paint counts toward the ink limit, since it shows.
 - The picture holds the pixels whose centers are on the page, and the mesh is cropped to it.
 - Pixels aren't anti-aliased. One whose center is up to a fifth of a pixel outside the mesh may be
   painted.
@@ -37,3 +41,13 @@
   share an edge, even two of one patch.
 - A saved picture replaces the old file whole or not at all, and never replaces the mesh. A run
   that's interrupted leaves a hidden part of a picture beside it, until that name is next saved.
+- A percentage has to be in range as it's written, so 100.001 is a mistake. It's rounded before edges
+  are compared.
+- Halves round up, in a percentage, a level and the highest total. So 50% is 128 on a plate.
+- A pixel's percentages are those at its u and v, taken to seven decimal places. They aren't rounded
+  again, so a total of 300.001 is over a limit of 300, and is reported as 300.0%.
+- The 8 levels are measured on white paper, where a proof's steps are largest. So the paper changes
+  no plate, mark or warning.
+- An ink's name is one word, and capitals matter.
+- The number of marked pixels is written without commas, and that line follows any warning. It isn't
+  printed if the picture couldn't be written.
