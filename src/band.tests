@@ -1,4 +1,5 @@
 import random { Rng }
+import ./coloring { Levels }
 import ./curve { Point }
 import ./pieces { Vertex }
 import ./surface { Deviation }
@@ -7,7 +8,7 @@ fn piece(places: [(F64, F64); 3], lights: [F64; 3] = [0, 0, 0], distance: F64 = 
   vertices = List.filled_by(3, i => {
     (x, y) = places[i]
     point = Point { at: vectors.vec2(x, y), light: vectors.vec3(lights[i], 0, 0) }
-    Vertex { uv: Vec2.zero(), point, levels: point.levels() }
+    Vertex { uv: Vec2.zero(), point, levels: Levels { proof: point.levels() } }
   })
 
   corners = [vertices[0], vertices[1], vertices[2]]

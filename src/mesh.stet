@@ -1,14 +1,18 @@
 // The artwork as the designer saved it. Its numbers are whole, so that "the same edge" is exact.
+import ./ink { Mix, no_ink }
 
 // A kilometer each way. Within that, floats place a point to far less than a pixel.
 pub type Nanometers = Int where -1_000_000_000_000 <= it <= 1_000_000_000_000
 
 // An sRGB color, as 0xrrggbb.
 pub type Color = u32 where it <= 0xffffff
+pub const white: Color = 0xffffff
 
 // Measured right and down from the page's top left corner.
 pub data Place { x: Nanometers, y: Nanometers }
-pub data Corner { place: Place, color: Color }
+
+// A file gives either colors or mixes of its inks. The other is the same at every corner.
+pub data Corner { place: Place, color: Color = 0, mix: Mix = no_ink }
 
 // A cubic Bézier curve with a color at each end.
 pub data Edge { start: Corner, start_handle: Place, end_handle: Place, end: Corner }
@@ -39,6 +43,8 @@ pub fn Patch.edge(self, index: SideIndex) -> Edge {
     end: @sides[(index + 1) % 4].corner,
   }
 }
+
+pub fn Patch.mixes(self) -> [Mix; 4] { per_side(index => @sides[index].corner.mix) }
 
 pub table Difference | words: Str {
   endpoints          | "its endpoints"

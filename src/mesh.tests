@@ -30,6 +30,12 @@ test "a conflict says which sides differ, and how" {
   expect Mesh(patches) fails Conflict { first, second, difference: kind }
 }
 
+test "a shared edge's ends have to agree on every ink" {
+  var patches = neighbors()
+  patches[1].sides[each(0, 3)].corner.mix[each(0..8)] = 1
+  expect Mesh(patches) fails Conflict { difference: :colors, .. }
+}
+
 test "an edge that ends where it starts is matched by its handles" {
   corner = Corner { place: Place { x: 0, y: 0 }, color: 0 }
   start_handle = Place { x: 9, y: 0 }

@@ -1,7 +1,8 @@
 // A slow, plain account of what a patch is, which shares no code with the renderer. Its lengths are
 // in millimeters, and its color channels are numbered from red.
 import vectors { Vec2, vec2 }
-import ./mesh { Edge, Patch, Place }
+import ./ink { Ink }
+import ./mesh { Color, Edge, Patch, Place }
 
 // A patch's parameters, u and v.
 pub type Spot = Vec2<F64>
@@ -31,13 +32,39 @@ pub fn position(patch: Patch, u: F64, v: F64) -> Vec2<F64> {
 pub fn level(patch: Patch, u: F64, v: F64, channel: Int) -> F64 {
   var light = 0.0
   for i, weight in corner_weights(u, v) {
-    value = F64((Int(patch.sides[i].corner.color) >> (16 - 8 * channel)) & 255) / 255
+    value = level_in(patch.sides[i].corner.color, channel) / 255
     light += weight
       * if value <= 0.04045 { value / 12.92 } else { ((value + 0.055) / 1.055).pow(2.4) }
   }
 
   255 * if light <= 0.0031308 { 12.92 * light } else { 1.055 * light.pow(1 / 2.4) - 0.055 }
 }
+
+pub fn percentage(patch: Patch, u: F64, v: F64, ink_index: Int) -> F64 {
+  var sum = 0.0
+  for i, weight in corner_weights(u, v) {
+    sum += weight * F64(patch.sides[i].corner.mix[ink_index]) / 100
+  }
+
+  sum
+}
+
+// The proof's three levels, and then each plate's.
+pub fn ink_levels(patch: Patch, u: F64, v: F64, inks: [Ink], paper: Color) -> List<F64> {
+  percentages = List.filled_by(inks.size, i => percentage(patch, u, v, i))
+  proof = List.filled_by(3, channel => {
+    var product = level_in(paper, channel)
+    for i, own in inks {
+      product *= 1 - percentages[i] / 100 * (1 - level_in(own.color, channel) / 255)
+    }
+
+    product
+  })
+
+  proof + percentages.map(own => 255 * (1 - own / 100))
+}
+
+fn level_in(color: Color, channel: Int) -> F64 { F64((Int(color) >> (16 - 8 * channel)) & 255) }
 
 // How the position changes with u, and with v.
 fn slopes(patch: Patch, spot: Spot, here: Vec2<F64>) -> (Vec2<F64>, Vec2<F64>) {

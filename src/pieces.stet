@@ -5,8 +5,8 @@
 // side always do the same, and no crack opens between a fine piece and a coarse one.
 part proofs/pieces
 
-import shading { Rgb }
 import vectors { Vec2 }
+import ./coloring { Coloring, Levels }
 import ./curve { Point }
 import ./mesh { Patch, SideIndex }
 import ./probe { Probe }
@@ -17,11 +17,7 @@ import ./surface { Deviation, Surface, Uv }
 // How many ticks around the patch's border a vertex is, from the first corner.
 pub type Rim = Int where 0 <= it < 4 * edge_ticks
 
-pub data Vertex { uv: Uv, point: Point, levels: Rgb, rim: Rim? = none }
-
-fn Vertex.new(uv: Uv, point: Point, rim: Rim? = none) -> Vertex {
-  Vertex { uv, point, levels: point.levels(), rim }
-}
+pub data Vertex { uv: Uv, point: Point, levels: Levels, rim: Rim? = none }
 
 pub data Piece { corners: [Vertex; 3], depth: Depth, deviation: Deviation }
 
@@ -33,13 +29,17 @@ fn Piece.is_flat(self) -> Bool {
 pub fn Piece.is_fine(self) -> Bool {
   [a, b, c] = @corners
   @is_flat()
-    and quality.is_small_step(
-      a.levels.min(b.levels).min(c.levels),
-      a.levels.max(b.levels).max(c.levels),
-    )
+    and quality.is_small_step(a.levels, b.levels)
+    and quality.is_small_step(b.levels, c.levels)
+    and quality.is_small_step(c.levels, a.levels)
 }
 
-pub type Splitter { surface: Surface, pub readonly seams: [Seam; 4], pub readonly max_depth: Depth }
+pub type Splitter {
+  surface: Surface,
+  coloring: Coloring,
+  pub readonly seams: [Seam; 4],
+  pub readonly max_depth: Depth,
+}
   claim every seam in @seams { seam.max_depth == @max_depth }
   claim joins(@seams[0], @surface.top.start, @surface.top.end)
   claim joins(@seams[1], @surface.top.end, @surface.bottom.end)
@@ -56,6 +56,7 @@ pub fn Splitter.new(patch: Patch, settings: Settings) -> Splitter {
 
   Splitter {
     surface: Surface(patch, settings.pixels_per_nanometer),
+    coloring: Coloring(settings.palette, patch.mixes()),
     seams: mesh.per_side(index => Seam(patch.edge(index), settings)),
     max_depth: settings.max_depth,
   }
@@ -87,10 +88,10 @@ pub fn Splitter.send_pieces<R: Receiver>(self, matters: pure fn(Piece) -> Bool, 
 }
 
 fn Splitter.corners(self) -> [Vertex; 4] {
-  a = Vertex(vectors.vec2(0, 0), @surface.top.start, 0)
-  b = Vertex(vectors.vec2(1, 0), @surface.top.end, edge_ticks)
-  c = Vertex(vectors.vec2(1, 1), @surface.bottom.end, 2 * edge_ticks)
-  d = Vertex(vectors.vec2(0, 1), @surface.bottom.start, 3 * edge_ticks)
+  a = @vertex(vectors.vec2(0, 0), @surface.top.start, 0)
+  b = @vertex(vectors.vec2(1, 0), @surface.top.end, edge_ticks)
+  c = @vertex(vectors.vec2(1, 1), @surface.bottom.end, 2 * edge_ticks)
+  d = @vertex(vectors.vec2(0, 1), @surface.bottom.start, 3 * edge_ticks)
   [a, b, c, d]
 }
 
@@ -201,7 +202,7 @@ fn Splitter.cut(self, a: Vertex, b: Vertex) -> Vertex? {
 
   uv = (a.uv + b.uv) / 2
   if middle_on_border(a, b) is some(rim) {
-    return Vertex(uv, try @seams[rim / edge_ticks].cut_at(rim % edge_ticks), rim)
+    return @vertex(uv, try @seams[rim / edge_ticks].cut_at(rim % edge_ticks), rim)
   }
 
   if @is_fine_side(a, b) { none } else { @vertex_at(uv) }
@@ -218,6 +219,8 @@ fn Splitter.is_fine_side(self, a: Vertex, b: Vertex) -> Bool {
   if not quality.is_small_step(a.levels, b.levels) { return false }
 
   (low, high) = box_around(a.uv, b.uv)
+  if @coloring.ink_bulge(high - low) > quality.side_ink_bulge { return false }
+
   (top_left, bottom_right) = box_around(a.point.at, b.point.at)
   span = (high - low).max_abs_component()
   if not quality.is_short((bottom_right - top_left).length(), span) { return false }
@@ -231,7 +234,11 @@ fn box_around(a: Vec2<F64>, b: Vec2<F64>) -> (Vec2<F64>, Vec2<F64>) {
   (vectors.vec2(min(a.x, b.x), min(a.y, b.y)), vectors.vec2(max(a.x, b.x), max(a.y, b.y)))
 }
 
-fn Splitter.vertex_at(self, uv: Uv) -> Vertex { Vertex(uv, @surface.at(uv)) }
+fn Splitter.vertex_at(self, uv: Uv) -> Vertex { @vertex(uv, @surface.at(uv)) }
+
+fn Splitter.vertex(self, uv: Uv, point: Point, rim: Rim? = none) -> Vertex {
+  Vertex { uv, point, levels: @coloring.levels(point, uv), rim }
+}
 
 // The rest is for claims. This is all the pieces of the patch, with none dropped.
 pub spec fn Splitter.tiling(self) -> [Piece] {

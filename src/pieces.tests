@@ -1,5 +1,6 @@
 import random
 import ./curve { Curve }
+import ./ink { Ink, Inks, Palette }
 import ./model
 import ./reader
 import ./samples { settings }
@@ -126,4 +127,61 @@ test "a dark blend is split until it's within a level" {
   for piece in all_pieces(patch, each(0, 24)) {
     if piece.is_fine() { expect_as_fine_as_promised(piece, patch, 1) }
   }
+}
+
+fn inked_pieces(
+  patch: Patch,
+  inks: Inks,
+  max_depth: Depth,
+  pixels_per_millimeter: F64,
+) -> List<Piece> {
+  pixels_per_nanometer = pixels_per_millimeter / 1e6
+  splitter = Splitter(patch, Settings { pixels_per_nanometer, max_depth, palette: Palette(inks) })
+  samples.pieces_of(splitter, _ => true)
+}
+
+// The most that a piece's corners differ in the model's proof or on any of its plates.
+fn largest_step(piece: Piece, patch: Patch, inks: Inks) -> F64 {
+  levels =
+    piece.corners.map(corner => model.ink_levels(patch, corner.uv.x, corner.uv.y, inks, 0xffffff))
+  var largest = 0.0
+  for (i, j) in [(0, 1), (1, 2), (2, 0)] {
+    for channel, level in levels[i] { largest = max(largest, (level - levels[j][channel]).abs()) }
+  }
+
+  largest
+}
+
+// The patch is so small that its inks decide. A thousandth of a level is for the renderer's F32s.
+test "an inked piece is fine just if its corners are within 8 levels, in the proof and on each plate" {
+  set_time_limit(120s)
+  var rng = random.new(each(0..12))
+  inks = samples.random_inks(edit rng)
+  patch = samples.inked([samples.random_patch(edit rng)], inks.size, edit rng)[0]
+  max_depth: Depth = each(4, 5, 24)
+  for piece in inked_pieces(patch, inks, max_depth, 1e-4) {
+    step = largest_step(piece, patch, inks)
+    expect if piece.is_fine() { step <= 8.001 } else { step > 7.999 and piece.depth == max_depth }
+    expect piece.is_fine() or max_depth < 24
+  }
+}
+
+// Each plate changes by 5 levels in the first case, and the proof doesn't change in the second.
+test "a blend is split if only the proof shows its steps, or only a plate" {
+  (color, hundredths) = each((0, 200), (0xffffff, 1000))
+  inks: Inks = List.filled(8, Ink { name: "", color: u32(color) })
+  var patch = square("", "#000000")
+  patch.sides[2].corner.mix = [u16(hundredths); 8]
+  expect inked_pieces(patch, inks, 0, 1).all(piece => not piece.is_fine())
+  for piece in inked_pieces(patch, inks, 24, 1) {
+    expect piece.is_fine() and largest_step(piece, patch, inks) <= 8.001
+  }
+}
+
+// The diagonal's ends are alike, and its middle is far from both.
+test "pieces get fine beside the diagonal of a saddle" {
+  inks: Inks = [Ink { name: "black", color: 0 }]
+  var patch = square("", "#000000")
+  for i in [1, 3] { patch.sides[i].corner.mix[0] = 10_000 }
+  expect inked_pieces(patch, inks, 12, 1e-4).all(piece => piece.is_fine())
 }

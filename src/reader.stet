@@ -1,7 +1,5 @@
 // Reads the text format that README.md describes.
-import ./mesh { Color, Conflict, Corner, Mesh, Nanometers, Patch, Place, Side, SideRef }
-
-const white: Color = 0xffffff
+import ./mesh { Color, Conflict, Corner, Mesh, Nanometers, Patch, Place, Side, SideRef, white }
 
 pub data Page { width: Nanometers, height: Nanometers, paper: Color }
 pub data Artwork { page: Page, mesh: Mesh }

@@ -1,5 +1,6 @@
 // Shapes and helpers for the tests of several modules.
 import random { Rng }
+import ./ink { Hundredths, Ink, Inks, Mix }
 import ./mesh { Color, Corner, Edge, Patch, Place, Side }
 import ./pieces { Piece, Receiver, Splitter }
 import ./quality { Depth, Settings }
@@ -127,6 +128,37 @@ pub fn plain_patch(far: Int, edit rng: Rng) -> Patch {
   }
 
   patch
+}
+
+// One to eight. Black makes the steepest proof, and white shows only on its plate.
+pub fn random_inks(edit rng: Rng) -> Inks {
+  List.filled_by(1 + rng.below(8), i => {
+    color = [0, 0xffffff, rng.below(1 << 24), rng.below(1 << 24)][rng.below(4)]
+    Ink { name: "ink{i}", color: u32(color) }
+  })
+}
+
+// Many percentages are 0, 100 or light, since a heavy mix hides its changes in the proof.
+pub fn random_mix(ink_count: Int, edit rng: Rng) -> Mix {
+  var mix = ink.no_ink
+  for i in 0..ink_count {
+    mix[i] = Hundredths([0, 10_000, rng.below(1000), rng.below(10_001)][rng.below(4)])
+  }
+
+  mix
+}
+
+// Swaps each color for a mix, so that corners that agreed still do.
+pub fn inked(take patches: List<Patch>, ink_count: Int, edit rng: Rng) -> List<Patch> {
+  var mixes = Map<Color, Mix>()
+  for edit patch in patches {
+    for edit side in patch.sides {
+      mix = mixes.get_or_insert(side.corner.color, random_mix(ink_count, edit rng))
+      side.corner = Corner { place: side.corner.place, mix }
+    }
+  }
+
+  patches
 }
 
 type Gatherer { pieces: List<Piece> = [] }

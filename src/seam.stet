@@ -1,6 +1,8 @@
 // Where an edge is split. Nothing here sees a patch, so the patches on both sides get one answer.
 part proofs/seam
 
+import vectors
+import ./coloring { Coloring }
 import ./curve { Curve, Point }
 import ./mesh { Edge }
 import ./probe { Probe }
@@ -31,8 +33,12 @@ pub fn Seam.new(edge: Edge, settings: Settings) -> Seam {
   claim identical(result.stop(edge_ticks), Curve(edge, settings.pixels_per_nanometer).end)
 
   is_reversed = edge.reversed() < edge
-  curve = Curve(if is_reversed { edge.reversed() } else { edge }, settings.pixels_per_nanometer)
-  cuts = cuts_between(curve, 0, edge_ticks, settings.max_depth)
+  own = if is_reversed { edge.reversed() } else { edge }
+  curve = Curve(own, settings.pixels_per_nanometer)
+
+  // Its inks are those along the top of any patch that starts with it.
+  coloring = Coloring(settings.palette, [own.start.mix, own.end.mix, own.end.mix, own.start.mix])
+  cuts = cuts_between(curve, coloring, 0, edge_ticks, settings.max_depth)
   Seam { curve, cuts, is_reversed, max_depth: settings.max_depth }
 }
 
@@ -60,27 +66,36 @@ pub fn Seam.cut_at(self, tick: Tick) -> Point? {
   if next_cut == own_tick { @curve.at(fraction(own_tick)) } else { none }
 }
 
-fn cuts_between(curve: Curve, from: Tick, to: Tick, levels_left: Depth) -> List<Tick> {
+fn cuts_between(
+  curve: Curve,
+  coloring: Coloring,
+  from: Tick,
+  to: Tick,
+  levels_left: Depth,
+) -> List<Tick> {
   proved require is_halvable(to - from, levels_left)
   claim terminates
   claim result.size < 1 << levels_left
   claim is_rising(result, from, to)
   claim is_halving(result, from, to, levels_left)
 
-  if levels_left == 0 or is_fine(curve, fraction(from), fraction(to)) { return [] }
+  if levels_left == 0 or is_fine(curve, coloring, fraction(from), fraction(to)) { return [] }
   middle = (from + to) / 2
-  var cuts = cuts_between(curve, from, middle, levels_left - 1)
+  var cuts = cuts_between(curve, coloring, from, middle, levels_left - 1)
   cuts.push(middle)
-  cuts.append(cuts_between(curve, middle, to, levels_left - 1))
+  cuts.append(cuts_between(curve, coloring, middle, to, levels_left - 1))
   cuts
 }
 
-fn is_fine(curve: Curve, from: F64, to: F64) -> Bool {
+fn is_fine(curve: Curve, coloring: Coloring, from: F64, to: F64) -> Bool {
   (start, end) = (curve.at(from), curve.at(to))
   acceleration = max(curve.acceleration(from).at.length(), curve.acceleration(to).at.length())
   acceleration * (to - from) * (to - from) / 8 <= quality.side_flatness
     and quality.is_short((end.at - start.at).length(), to - from)
-    and quality.is_small_step(start.levels(), end.levels())
+    and quality.is_small_step(
+      coloring.levels(start, vectors.vec2(from, 0)),
+      coloring.levels(end, vectors.vec2(to, 0)),
+    )
 }
 
 // The rest is for claims. This turns a patch's parameter into the seam's own.
