@@ -16,10 +16,11 @@ const spare_reach = 1.0 / 1024
 const fine_reach = quality.flatness + spare_reach
 
 // `layer` is the position of the patch that painted the pixel, and `gap` is how far the pixel's
-// center is from that piece. On bare paper, it's infinite.
-type Pixel { color: Rgb, layer: Size, gap: F32, height: F32 }
+// center is from that piece. On bare paper, it's infinite. `uv` is where on the patch its color is
+// from.
+type Pixel { color: Rgb, uv: Vec2<F32>, layer: Size, gap: F32, height: F32 }
 
-spec fn Pixel.is_painted(self) -> Bool { @gap < F32.infinity() }
+fn Pixel.is_painted(self) -> Bool { @gap < F32.infinity() }
 
 // Where a patch folds over itself, the higher part is on top. Left to the order of the pieces, a
 // fold would be a patchwork of both. Both parameters count, so that a fold along either isn't a
@@ -45,7 +46,14 @@ pub type Band { pub readonly window: Window, pixels: List<Pixel> }
 
 // It starts unpainted.
 pub fn Band.new(width: Size, top: Size, bottom: Size, paper: Color) -> Band {
-  bare = Pixel { color: shading.srgb(paper), layer: 0, gap: F32.infinity(), height: 0 }
+  bare = Pixel {
+    color: shading.srgb(paper),
+    uv: Vec2.zero(),
+    layer: 0,
+    gap: F32.infinity(),
+    height: 0,
+  }
+
   Band { window: Window { width, top, bottom }, pixels: List.filled(width * (bottom - top), bare) }
 }
 
@@ -92,14 +100,32 @@ pub fn Band.paint(edit self, piece: Piece, layer: Size) {
       if gap > reach { continue }
       point = a.point * shares.x + b.point * shares.y + c.point * shares.z
       uv = a.uv * shares.x + b.uv * shares.y + c.uv * shares.z
-      painted = Pixel { color: point.color(), layer, gap: F32(gap), height: height_at(uv) }
+      painted = Pixel {
+        color: point.color(),
+        uv: uv.to_f32(),
+        layer,
+        gap: F32(gap),
+        height: height_at(uv),
+      }
+
       edit pixel = @pixels[(row - @window.top) * @window.width + column]
       if painted.covers(pixel) { pixel = painted }
     }
   }
 }
 
-// Three sRGB bytes for each pixel, row by row.
+pub fn Band.pixel_count(self) -> Size { @pixels.size }
+
+// The part of a patch that a pixel shows.
+pub data Source { layer: Size, uv: Uv }
+
+// Pixels are counted row by row. Returns none for bare paper.
+pub fn Band.source(self, at: Size) -> Source? {
+  pixel = @pixels[at]
+  if pixel.is_painted() { Source { layer: pixel.layer, uv: pixel.uv.to_f64() } } else { none }
+}
+
+// Three sRGB bytes for each pixel of a file without inks, row by row.
 pub fn Band.to_bytes(self) -> List<u8> {
   var bytes = List<u8>()
   bytes.reserve(3 * @pixels.size)

@@ -1,8 +1,10 @@
 // Renders a page as a PPM, a few bands at a time, so that memory doesn't grow with its height.
 import parallel
 import ./band { Band }
+import ./ink { Palette }
 import ./mesh { Color, Mesh, Nanometers, Patch }
 import ./pieces { Piece, Receiver, Splitter }
+import ./press { Press }
 import ./quality { Depth, Settings }
 import ./reader { Artwork }
 import ./seam
@@ -26,6 +28,7 @@ pub type Picture {
   pub readonly height: Extent,
   paper: Color,
   patches: List<Splitter>,
+  press: Press?,  // This is none for a file without inks.
 }
 
 pub fn Picture.new(artwork: Artwork, dpi: Dpi, max_depth: Depth) -> Picture {
@@ -42,9 +45,17 @@ pub fn Picture.new(artwork: Artwork, dpi: Dpi, max_depth: Depth) -> Picture {
 
   width = Extent.of(size.width) else fail size
   height = Extent.of(size.height) else fail size
-  settings = Settings { pixels_per_nanometer: F64(dpi) / F64(nanometers_per_inch), max_depth }
+  press = press_for(artwork)
+  pixels_per_nanometer = F64(dpi) / F64(nanometers_per_inch)
+  settings = Settings { pixels_per_nanometer, max_depth, palette: press?.palette }
   patches = splitters_for(artwork.mesh, settings)
-  Picture { width, height, paper: artwork.page.paper, patches }
+  Picture { width, height, paper: artwork.page.paper, patches, press }
+}
+
+fn press_for(artwork: Artwork) -> Press? {
+  if artwork.inks.is_empty() { return none }
+  layers = artwork.mesh.patches.map(patch => patch.mixes())
+  Press { paper: artwork.page.paper, palette: Palette(artwork.inks), layers }
 }
 
 fn splitters_for(mesh: Mesh, settings: Settings) -> List<Splitter> {
@@ -124,7 +135,8 @@ fn Picture.render_rows(self, top: Size, bottom: Size) -> Rows {
     band = take painter.band
   }
 
-  Rows { bytes: band.to_bytes(), coarse_patches }
+  bytes = if @press is some(press) { press.print(band) } else { band.to_bytes() }
+  Rows { bytes, coarse_patches }
 }
 
 // Paints one patch's pieces on a band.

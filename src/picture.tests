@@ -1,6 +1,7 @@
 import random
 import tasks
 import vectors { Vec2, vec2 }
+import ./ink { Hundredths, Ink, Inks }
 import ./mesh { Corner, Edge, Mesh, Patch, Place, Side }
 import ./model
 import ./reader { Page }
@@ -243,4 +244,32 @@ test "a band's memory doesn't depend on how many pieces it gets" (seed: Int) {
   expect_row_within_2_megabytes(
     samples.moved([patch], at => Place { x: at.x * 20, y: at.y / squeeze })[0]
   )
+}
+
+// A tile of one mix, of two inks that absorb red and green.
+fn inked_tile(left: Int, right: Int, first: Hundredths, second: Hundredths) -> Patch {
+  var patch = tile("{left} to {right}", left, 0, right, 1, 0)
+  for edit own in patch.sides { own.corner.mix = [first, second, 0, 0, 0, 0, 0, 0] }
+  patch
+}
+
+fn inked_row(tiles: List<Patch>, width: Int) -> Picture {
+  page = Page { width: width * 100_000, height: 100_000, paper: 0xc8c8c8 }
+  inks: Inks = [Ink { name: "cyan", color: 0x00ffff }, Ink { name: "magenta", color: 0xff00ff }]
+  Picture(Artwork { page, inks, mesh: Mesh(tiles) }, 254, 24)
+}
+
+test "a later patch replaces all the inks beneath it, even those that it has at 0" {
+  page = inked_row(
+    [inked_tile(0, 3, 10_000, 2500), inked_tile(1, 2, 0, 0), inked_tile(2, 3, 0, 5000)],
+    4,
+  )
+  expect page.render_rows(0, 1).bytes == [0, 150, 200, 200, 200, 200, 200, 100, 200, 200, 200, 200]
+}
+
+test "inks are blended as percentages, and not as light" {
+  var ramp = inked_tile(0, 4, 0, 0)
+  for i in [1, 2] { ramp.sides[i].corner.mix[0] = 10_000 }
+  expect inked_row([ramp], 4).render_rows(0, 1).bytes.chunks(3).map(rgb => rgb[0])
+    == [175, 125, 75, 25]
 }

@@ -1,8 +1,9 @@
 // Reads the text format that README.md describes.
+import ./ink { Inks }
 import ./mesh { Color, Conflict, Corner, Mesh, Nanometers, Patch, Place, Side, SideRef, white }
 
 pub data Page { width: Nanometers, height: Nanometers, paper: Color }
-pub data Artwork { page: Page, mesh: Mesh }
+pub data Artwork { page: Page, inks: Inks = [], mesh: Mesh }
 pub data Mistake { line: Int, message: Text }
 
 // A line that isn't blank, without its comment.
