@@ -107,3 +107,67 @@ test "a failure while saving leaves the old picture or the new one" with scenari
     check_all_or_nothing("in -r 1 -o out")
   })
 }
+
+const process_inks = """
+  ink cyan #00aeef
+  ink magenta #ec008c
+  ink yellow #fff200
+  ink black #231f20
+  """
+
+// A patch from y = -1 to 1. Each of `left` and `right` is an x and the percentages there.
+fn strip(name: Str, left: (Str, Str), right: (Str, Str)) -> Text {
+  """
+    patch {name}
+    corner {left.0} -1 {left.1}
+    edge {name}-top
+    corner {right.0} -1 {right.1}
+    edge {name}-right
+    corner {right.0} 1 {right.1}
+    edge {name}-bottom
+    corner {left.0} 1 {left.1}
+    edge {name}-left
+
+    """
+}
+
+fn tint(name: Str, left: Str, right: Str, mix: Str) -> Text {
+  strip(name, (left, mix), (right, mix))
+}
+
+// Its one pixel is in the middle of the ramp.
+fn ramp() -> Text {
+  "page 0.1 0.1 #f0e6dc\n{process_inks}\n"
+    + strip("ramp", ("-99.95", "100 0 20 40"), ("100.05", "0 100 60 80"))
+}
+
+fn layers() -> Text {
+  "page 0.4 0.1 #787878\nink rust #c08060\nink slate #8090a0\n"
+    + tint("under", "-1", "0.3", "100 62.5")
+    + tint("hole", "0.1", "0.2", "0 0")
+    + tint("tint", "0.2", "0.3", "0 50")
+}
+
+test "a file with inks gives their proof" with scenarios {
+  with_tool(() => {
+    write_file("m", ramp())
+    expect run_command("m --dpi 254") == CommandResult { stdout: "P6\n1 1\n255\n8-/" }
+    write_file("m", layers())
+    expect run_command("m --dpi 254") == CommandResult { stdout: "P6\n4 1\n255\n>,#xxxZ^bxxx" }
+  })
+}
+
+test "a mistake in a file's inks is a mistake in the mesh" with scenarios {
+  with_tool(() => {
+    write_file("m", "page 0.1 0.1\n{process_inks}\n" + tint("short", "0", "0.1", "100 40 0"))
+    expect run_command("m --dpi 254")
+      == refusal(1, "m:7: expected `corner X Y` and 4 percentages, one for each ink")
+
+    patches = tint("west", "0", "0.1", "60 0") + tint("east", "0.1", "0.2", "0 60")
+    joined = patches.replace("west-right", "seam").replace("east-left", "seam")
+    write_file("m", "page 0.2 0.1\nink black #231f20\nink key #231f20\n{joined}")
+    message =
+      "m:21: patches west (line 8) and east share edge seam but disagree on the colors at its ends"
+    expect run_command("m --dpi 254") == refusal(1, message)
+  })
+}

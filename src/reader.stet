@@ -1,5 +1,5 @@
 // Reads the text format that README.md describes.
-import ./ink { Inks }
+import ./ink { Hundredths, Ink, Inks }
 import ./mesh { Color, Conflict, Corner, Mesh, Nanometers, Patch, Place, Side, SideRef, white }
 
 pub data Page { width: Nanometers, height: Nanometers, paper: Color }
@@ -16,20 +16,22 @@ pub fn parse(text: Str) -> Artwork {
   lines = significant_lines(text)
   first = lines.first() else fail Mistake { line: 1, message: "the file has no `page` line" }
   page = parse_page(first)
-  blocks = lines[1..].chunks(lines_per_patch).list()
+  ink_lines = lines[1..].find_where(line => not line.is_ink()) else lines.size - 1
+  inks = parse_inks(lines[1..1 + ink_lines])
+  blocks = lines[1 + ink_lines..].chunks(lines_per_patch).list()
   if blocks.is_empty() { fail first.mistake("no patch follows the page") }
 
   var patches = List<Patch>(), names = Set<Text>()
   for index, block in blocks {
     invariant are_read_from(patches, blocks[..index])
 
-    patch = parse_patch(block)
+    patch = parse_patch(block, inks)
     if names.has(patch.name) { fail block[0].mistake("two patches are named {patch.name}") }
     names.add(patch.name)
     patches.push(patch)
   }
 
-  Artwork { page, mesh: join(patches, blocks) }
+  Artwork { page, inks, mesh: join(patches, blocks) }
 }
 
 spec fn are_read_from(patches: [Patch], blocks: [[Line]]) -> Bool {
@@ -96,20 +98,53 @@ fn parse_page(line: Line) -> Page {
   page
 }
 
-fn parse_patch(block: [Line]) -> Patch {
+fn parse_inks(lines: [Line]) -> Inks {
+  var inks: Inks = []
+  for line in lines {
+    ["ink", name, color] = line.words else fail line.mistake("expected `ink NAME #RRGGBB`")
+    if inks.size == ink.max_inks {
+      fail line.mistake("a file may have at most {ink.max_inks} inks")
+    }
+
+    if inks.any(own => own.name == name) { fail line.mistake("two inks are named {name}") }
+    inks.push(Ink { name, color: line.color(color) })
+  }
+
+  inks
+}
+
+fn Line.is_ink(self) -> Bool { @words[0] == "ink" }
+
+fn parse_patch(block: [Line], inks: Inks) -> Patch {
+  if block.first_where(line => line.is_ink()) is some(line) {
+    fail line.mistake("an `ink` line belongs between `page` and the first patch")
+  }
+
   ["patch", name] = block[0].words else fail block[0].mistake("expected `patch NAME`")
   if block.size < lines_per_patch or block[1..].any(line => line.words[0] == "patch") {
     fail block[0].mistake("patch {name} needs four corners, each followed by an edge")
   }
 
-  corners = mesh.per_side(i => parse_corner(block[1 + 2 * i]))
+  corners = mesh.per_side(i => parse_corner(block[1 + 2 * i], inks))
   sides = mesh.per_side(i => parse_side(block[2 + 2 * i], corners[i], corners[(i + 1) % 4]))
   Patch { name, sides }
 }
 
-fn parse_corner(line: Line) -> Corner {
+fn parse_corner(line: Line, inks: Inks) -> Corner {
+  if not inks.is_empty() { return parse_inked_corner(line, inks) }
   ["corner", x, y, color] = line.words else fail line.mistake("expected `corner X Y #RRGGBB`")
   Corner { place: line.place(x, y), color: line.color(color) }
+}
+
+fn parse_inked_corner(line: Line, inks: Inks) -> Corner {
+  if line.words[0] != "corner" or line.words.size != 3 + inks.size {
+    percentages = inks.size.with_noun("percentage")
+    fail line.mistake("expected `corner X Y` and {percentages}, one for each ink")
+  }
+
+  var corner = Corner { place: line.place(line.words[1], line.words[2]) }
+  for i, word in line.words[3..] { corner.mix[i] = line.percentage(word) }
+  corner
 }
 
 fn parse_side(line: Line, corner: Corner, next: Corner) -> Side {
@@ -150,6 +185,19 @@ fn to_color(word: Str) -> Color? {
   digits = try word.strip_prefix("#")
   if digits.size != 6 { return none }
   Color.of(try digits.parse_digits(16))
+}
+
+fn Line.percentage(self, word: Str) -> Hundredths {
+  to_hundredths(word) else fail @mistake("expected a percentage from 0 to 100, not {word}")
+}
+
+// 1.005 × 100 is a little under 100.5 in floats, so this compares with the half as it would be
+// read.
+fn to_hundredths(word: Str) -> Hundredths? {
+  percentage = try word.to_float()
+  if not (0 <= percentage <= 100) { return none }
+  below = try (percentage * 100).to_int()
+  Hundredths.of(if percentage < F64(2 * below + 1) / 200 { below } else { below + 1 })
 }
 
 fn Line.mistake(self, take message: Text) -> Mistake { Mistake { line: @number, message } }

@@ -25,8 +25,33 @@ const two_patches = """
     edge seam 25.5 20 35 10
   """
 
-fn mistake_after(from: Str, to: Str) -> Text {
-  _ = parse(two_patches.replace(from, to)) catch e { return "{e.line}: {e.message}" }
+const two_inks = """
+  page 60 30
+  ink black #231f20  // These two look alike.
+
+  ink key #231f20
+  patch west
+    corner 0 0 100 12.5
+    edge a
+    corner 30 0 60 0
+    edge seam
+    corner 30 30 33.333 1e1
+    edge b
+    corner 0 30 0 0
+    edge c
+  patch east
+    corner 30 0 60.0 0
+    edge d
+    corner 60 0 1 2
+    edge e
+    corner 60 30 3 4
+    edge f
+    corner 30 30 33.33 10
+    edge seam
+  """
+
+fn mistake_after(from: Str, to: Str, text: Str = two_patches) -> Text {
+  _ = parse(text.replace(from, to)) catch e { return "{e.line}: {e.message}" }
   "accepted"
 }
 
@@ -94,6 +119,82 @@ test "damaged input is read or refused, and never panics" (position: u16, new_by
   if new_byte is some(byte) { input[index] = byte } else { input.truncate(index) }
   _ = parse(input.utf8_lossy()) catch e {
     expect 1 <= e.line <= 21
+    return
+  }
+}
+
+test "reads the inks, and a percentage of each at every corner" {
+  artwork = parse(two_inks)
+  expect artwork.inks
+    == [Ink { name: "black", color: 0x231f20 }, Ink { name: "key", color: 0x231f20 }]
+  expect artwork.mesh.patches[0].mixes().map(mix => (mix[0], mix[1], mix[2]))
+    == [(10_000, 1250, 0), (6000, 0, 0), (3333, 1000, 0), (0, 0, 0)]
+  expect parse(two_patches).inks.is_empty()
+}
+
+test "every percentage is rounded to the nearest hundredth, and halves go up" {
+  for hundredths in 0..10_000 {
+    digits = "{hundredths / 100}.{(hundredths % 100).zero_pad(2)}"
+    for (more, step) in [("", 0), ("4999", 0), ("5", 1), ("999", 1)] {
+      expect to_hundredths(digits + more) == Hundredths.of(hundredths + step)
+    }
+  }
+}
+
+test "a file may have eight inks, but not nine" {
+  lines = List.filled_by(9, i => "ink {i} #00000{i}\n")
+  patch = "patch p\n" + "corner 0 0 1 2 3 4 5 6 7 8\nedge e\n".repeat(4)
+  artwork = parse("page 1 1\n" + lines[..8].join("") + patch)
+  expect artwork.inks.map(own => own.color) == [0, 1, 2, 3, 4, 5, 6, 7]
+  expect artwork.mesh.patches[0].mixes()[3] == [100, 200, 300, 400, 500, 600, 700, 800]
+  expect parse("page 1 1\n" + lines.join("") + patch) fails Mistake {
+    line: 10,
+    message: "a file may have at most 8 inks",
+  }
+}
+
+test "a mistake in an ink is reported with its line" {
+  expect mistake_after("ink key", "ink black", two_inks) == "4: two inks are named black"
+  expect mistake_after("ink key", "ink", two_inks) == "4: expected `ink NAME #RRGGBB`"
+  expect mistake_after("key #231f20", "key 40", two_inks)
+    == "4: expected a color such as #ff8800, not 40"
+  expect parse("page 1 1\nink a #000000") fails Mistake {
+    line: 1,
+    message: "no patch follows the page",
+  }
+}
+
+test "an ink line anywhere else is reported with its own line" {
+  var lines = two_inks.lines()
+  at = each(0..=22)
+  lines.insert(at, "ink stray #000000")
+  if at == 0 {
+    expect parse(lines.join("\n")) fails Mistake { line: 1, .. }
+  } else if at > 4 {
+    message = "an `ink` line belongs between `page` and the first patch"
+    expect parse(lines.join("\n")) fails Mistake { line: at + 1, message }
+  }
+}
+
+test "a corner has one percentage for each ink, from 0 to 100" {
+  expect mistake_after("100 12.5", each("", "100", "100 12.5 0", "#ff0000"), two_inks)
+    == "6: expected `corner X Y` and 2 percentages, one for each ink"
+  word = each("100.01", "100.001", "-0.001", "nan", "inf", "40%", "#ff0000")
+  expect mistake_after("12.5", word, two_inks)
+    == "6: expected a percentage from 0 to 100, not {word}"
+}
+
+test "a shared edge's percentages have to agree, even if the mixes look alike" {
+  expect mistake_after("60.0 0", each("0 60", "60.01 0", "60 0.005"), two_inks)
+    == "22: patches west (line 9) and east share edge seam but disagree on the colors at its ends"
+}
+
+test "damaged inks are read or refused, and never panic" (position: u16, new_byte: u8?) {
+  var input = copy two_inks.bytes
+  index = Int(position) % input.size
+  if new_byte is some(byte) { input[index] = byte } else { input.truncate(index) }
+  _ = parse(input.utf8_lossy()) catch e {
+    expect 1 <= e.line <= 23
     return
   }
 }
