@@ -1,7 +1,9 @@
 import cli
 import io
 import system
+import ./ink { Inks }
 import ./picture { Dpi, Picture }
+import ./press { View }
 import ./quality { Depth }
 import ./reader { Artwork }
 
@@ -11,9 +13,12 @@ data Options {
   dpi: Dpi,               // the resolution, in pixels per inch
   out: cli.File?,         // save the picture here, and don't print it
   max_depth: Depth = 24,  // split a patch at most N levels deep
+  plate: Text?,           // give this ink alone, in gray
 }
 
-Options is cli.Cli { file as "FILE", dpi as "-r --dpi", out as "-o --out" }
+Options is cli.Cli {
+  file as "FILE", dpi as "-r --dpi", out as "-o --out", plate as "--plate NAME"
+}
 
 table Problem  | exit_code: u8 {
   bad_mesh     | 1
@@ -34,15 +39,33 @@ fn read_artwork(options: Options) -> Artwork {
   }
 }
 
+fn choose_view(options: Options, inks: Inks) -> View {
+  name = options.plate else return View {}
+  if inks.is_empty() {
+    fail Failure { problem: :cannot_start, message: "--plate needs a file with inks" }
+  }
+
+  plate = inks.find_where(own => own.name == name) else {
+    names = inks.map(own => copy own.name).join(", ")
+    fail Failure {
+      problem: :cannot_start,
+      message: "no ink is named {name}, and the file has {names}",
+    }
+  }
+
+  View { plate }
+}
+
 fn run(options: Options) {
   artwork = read_artwork(options)
+  view = choose_view(options, artwork.inks)
   page = Picture(artwork, options.dpi, options.max_depth) catch size {
     message = "the picture would be {size.width} by {size.height} pixels, "
       + "and each side must be from 1 to {picture.max_side}"
     fail Failure { problem: :cannot_start, message }
   }
 
-  coarse_patches = write(page, options) catch io.Error(e) {
+  coarse_patches = write(page, view, options) catch io.Error(e) {
     fail Failure { problem: :lost_output, message: "couldn't write the picture: {e}" }
   }
 
@@ -56,13 +79,13 @@ fn run(options: Options) {
 }
 
 // Returns the positions of the patches that were left coarse.
-fn write(page: Picture, options: Options) -> List<Int> {
+fn write(page: Picture, view: View, options: Options) -> List<Int> {
   if options.out is some(out) and io.is_same_file(options.file.path(), out.path()) {
     fail Failure { problem: :cannot_start, message: "--out would overwrite the mesh" }
   }
 
   var coarse_patches = List<Int>()
-  io.save_or_print(options.out?.path(), add => coarse_patches = page.write_ppm(add))
+  io.save_or_print(options.out?.path(), add => coarse_patches = page.write_ppm(add, view))
   coarse_patches
 }
 

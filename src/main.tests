@@ -1,5 +1,7 @@
 // These tests run the real main on a simulated machine.
-import server/scenarios { CommandResult, check_all_or_nothing, read_file, run_command, write_file }
+import server/scenarios {
+  CommandResult, check_all_or_nothing, read_file, read_file_bytes, run_command, write_file,
+}
 
 // Two patches side by side, which fill the left two thirds of the page.
 const tiles = """
@@ -169,5 +171,30 @@ test "a mistake in a file's inks is a mistake in the mesh" with scenarios {
     message =
       "m:21: patches west (line 8) and east share edge seam but disagree on the colors at its ends"
     expect run_command("m --dpi 254") == refusal(1, message)
+  })
+}
+
+test "a plate is one ink in gray, and is white outside the mesh" with scenarios {
+  with_tool(() => {
+    write_file("m", ramp())
+    expect run_command("m --dpi 254 --plate black") == CommandResult { stdout: "P6\n1 1\n255\nfff" }
+
+    write_file("m", layers())
+    for (name, levels) in [("rust", [0, 255, 255, 255]), ("slate", [96, 255, 128, 255])] {
+      expect run_command("--plate {name} m --dpi 254 -o out") == CommandResult {}
+      expect read_file_bytes("out")
+        == concat(["P6\n4 1\n255\n", levels.flat_map(level => [u8(level); 3])])
+    }
+  })
+}
+
+test "a plate that the file doesn't have is refused, and nothing is saved" with scenarios {
+  with_tool(() => {
+    write_file("m", ramp())
+    expect run_command("m --dpi 254 --plate orange -o out")
+      == refusal(2, "no ink is named orange, and the file has cyan, magenta, yellow, black")
+    expect run_command("in -r 1 --plate cyan -o out")
+      == refusal(2, "--plate needs a file with inks")
+    expect read_file("out") is none
   })
 }

@@ -4,7 +4,7 @@ import ./band { Band }
 import ./ink { Palette }
 import ./mesh { Color, Mesh, Nanometers, Patch }
 import ./pieces { Piece, Receiver, Splitter }
-import ./press { Press }
+import ./press { Press, View }
 import ./quality { Depth, Settings }
 import ./reader { Artwork }
 import ./seam
@@ -108,13 +108,13 @@ fn pixels_in(length: Nanometers, dpi: Dpi) -> Int {
 }
 
 // Returns the positions of the patches that the depth limit left coarse somewhere in the picture.
-pub fn Picture.write_ppm<E>(self, add: fn([u8]) fails E) -> List<Int> {
+pub fn Picture.write_ppm<E>(self, add: fn([u8]) fails E, view: View = View {}) -> List<Int> {
   add("P6\n{@width} {@height}\n255\n")
   band_rows = min(max_band_pixels / @width, max_band_rows)
   tops = List.filled_by(@height.ceil_div(band_rows), index => index * band_rows)
   var coarse_patches = Set<Int>()
   for group in tops.chunks(bands_at_once) {
-    for rows in parallel.map(group, top => @render_rows(top, min(top + band_rows, @height))) {
+    for rows in parallel.map(group, top => @render_rows(top, min(top + band_rows, @height), view)) {
       add(rows.bytes)
       coarse_patches.extend(rows.coarse_patches)
     }
@@ -125,7 +125,7 @@ pub fn Picture.write_ppm<E>(self, add: fn([u8]) fails E) -> List<Int> {
 
 type Rows { bytes: List<u8>, coarse_patches: List<Int> }
 
-fn Picture.render_rows(self, top: Size, bottom: Size) -> Rows {
+fn Picture.render_rows(self, top: Size, bottom: Size, view: View = View {}) -> Rows {
   var band = Band(@width, top, bottom, @paper), coarse_patches = List<Int>()
   window = band.window
   for index, patch in @patches {
@@ -135,7 +135,7 @@ fn Picture.render_rows(self, top: Size, bottom: Size) -> Rows {
     band = take painter.band
   }
 
-  bytes = if @press is some(press) { press.print(band) } else { band.to_bytes() }
+  bytes = if @press is some(press) { press.print(band, view) } else { band.to_bytes() }
   Rows { bytes, coarse_patches }
 }
 
