@@ -49,6 +49,19 @@ pub fn blend(corners: [Mix; 4], spot: Spot) -> Coverage {
   coverage
 }
 
+// The most that a pixel's percentages may total.
+pub type Limit = Int where 1 <= it <= 800, "must be from 1 to 800"
+pub type Total = Int where 0 <= it <= max_inks * solid
+
+pub fn total(coverage: Coverage) -> Total { coverage.sum() }
+pub fn is_over(coverage: Coverage, limit: Limit) -> Bool { total(coverage) > limit * one_percent }
+
+// To the nearest tenth, as in "340.0%".
+pub fn percent_text(amount: Total) -> Text {
+  tenths = (amount + one_percent / 20) / (one_percent / 10)
+  "{tenths / 10}.{tenths % 10}%"
+}
+
 pub fn plate_level(amount: Amount) -> u8 { u8((i128(solid - amount) * 255 + solid / 2) / solid) }
 
 // For each ink, the share of the red, green and blue that it takes away when it's solid.

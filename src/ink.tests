@@ -61,3 +61,11 @@ test "every tint has the nearest level on its plate, as black ink on white has i
     expect black.proof_color(coverage, 0xffffff) == [level; 3]
   }
 }
+
+test percent_text {
+  0                              => "0.0%"
+  30_005 * one_percent / 100 - 1 => "300.0%"
+  30_005 * one_percent / 100     => "300.1%"
+  9_996 * one_percent / 100      => "100.0%"
+  8 * solid                      => "800.0%"
+}

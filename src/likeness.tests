@@ -19,9 +19,9 @@ fn render(patches: List<Patch>, dpi: Dpi, side: Int) -> List<[F64; 3]?> {
   [on_black, on_white] = [0, 0xffffff].map(paper => {
     page = Page { width: length, height: length, paper: u32(paper) }
     var ppm = List<u8>()
-    coarse =
+    findings =
       Picture(Artwork { page, mesh: Mesh(patches) }, dpi, 40).write_ppm(bytes => ppm.extend(bytes))
-    expect coarse.is_empty()
+    expect findings.coarse_patches.is_empty()
     copy (ppm.strip_prefix("P6\n{side} {side}\n255\n") else panic("the header is wrong"))
   }) else panic("there are two papers")
 

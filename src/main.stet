@@ -1,8 +1,8 @@
 import cli
 import io
 import system
-import ./ink { Inks }
-import ./picture { Dpi, Picture }
+import ./ink { Inks, Limit }
+import ./picture { Dpi, Findings, Picture }
 import ./press { View }
 import ./quality { Depth }
 import ./reader { Artwork }
@@ -14,6 +14,7 @@ data Options {
   out: cli.File?,         // save the picture here, and don't print it
   max_depth: Depth = 24,  // split a patch at most N levels deep
   plate: Text?,           // give this ink alone, in gray
+  ink_limit: Limit?,      // paint green where the inks total more than N percent
 }
 
 Options is cli.Cli {
@@ -24,6 +25,7 @@ table Problem  | exit_code: u8 {
   bad_mesh     | 1
   cannot_start | 2
   lost_output  | 3
+  too_much_ink | 4
 }
 
 type Failure { problem: Problem, message: Text }
@@ -40,11 +42,12 @@ fn read_artwork(options: Options) -> Artwork {
 }
 
 fn choose_view(options: Options, inks: Inks) -> View {
-  name = options.plate else return View {}
-  if inks.is_empty() {
-    fail Failure { problem: :cannot_start, message: "--plate needs a file with inks" }
+  if inks.is_empty() and (options.plate is not none or options.ink_limit is not none) {
+    option = if options.plate is none { "--ink-limit" } else { "--plate" }
+    fail Failure { problem: :cannot_start, message: "{option} needs a file with inks" }
   }
 
+  name = options.plate else return View { ink_limit: options.ink_limit }
   plate = inks.find_where(own => own.name == name) else {
     names = inks.map(own => copy own.name).join(", ")
     fail Failure {
@@ -53,7 +56,7 @@ fn choose_view(options: Options, inks: Inks) -> View {
     }
   }
 
-  View { plate }
+  View { plate, ink_limit: options.ink_limit }
 }
 
 fn run(options: Options) {
@@ -65,28 +68,36 @@ fn run(options: Options) {
     fail Failure { problem: :cannot_start, message }
   }
 
-  coarse_patches = write(page, view, options) catch io.Error(e) {
+  findings = write(page, view, options) catch io.Error(e) {
     fail Failure { problem: :lost_output, message: "couldn't write the picture: {e}" }
   }
 
-  if coarse_patches is [first, ..] {
+  if findings.coarse_patches is [first, ..] {
     name = artwork.mesh.patches[first].name
-    count = coarse_patches.size.with_noun("patch", "patches")
+    count = findings.coarse_patches.size.with_noun("patch", "patches")
     io.print_error(
       "coons: warning: --max-depth {options.max_depth} left {count} coarse, starting with {name}"
     )
   }
+
+  if findings.excess is some(excess) {
+    noun = if excess.pixels == 1 { "pixel" } else { "pixels" }  // `with_noun` would add commas.
+    name = artwork.mesh.patches[excess.first_layer].name
+    message =
+      "over the ink limit: {excess.pixels} {noun}, up to {ink.percent_text(excess.highest)}, "
+        + "first in patch {name}"
+    fail Failure { problem: :too_much_ink, message }
+  }
 }
 
-// Returns the positions of the patches that were left coarse.
-fn write(page: Picture, view: View, options: Options) -> List<Int> {
+fn write(page: Picture, view: View, options: Options) -> Findings {
   if options.out is some(out) and io.is_same_file(options.file.path(), out.path()) {
     fail Failure { problem: :cannot_start, message: "--out would overwrite the mesh" }
   }
 
-  var coarse_patches = List<Int>()
-  io.save_or_print(options.out?.path(), add => coarse_patches = page.write_ppm(add, view))
-  coarse_patches
+  var findings = Findings {}
+  io.save_or_print(options.out?.path(), add => findings = page.write_ppm(add, view))
+  findings
 }
 
 fn main() -> u8 {

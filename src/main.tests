@@ -198,3 +198,68 @@ test "a plate that the file doesn't have is refused, and nothing is saved" with 
     expect read_file("out") is none
   })
 }
+
+fn shadows() -> Text {
+  "page 0.4 0.1\n{process_inks}\n"
+    + tint("pale", "-1", "1", "20 10 0 0")
+    + tint("deep", "0.2", "0.3", "80 70 70 90")
+    + tint("deeper", "0", "0.1", "80 80 80 100")
+}
+
+test "pixels over the ink limit are marked and reported, and the picture is still made"
+    with scenarios {
+  with_tool(() => {
+    write_file("m", shadows())
+    expect run_command("m --dpi 254 --ink-limit 300 --plate cyan --out p.ppm")
+      == refusal(4, "over the ink limit: 2 pixels, up to 340.0%, first in patch deep")
+    pixels: List<u8> = [0, 255, 0, 204, 204, 204, 0, 255, 0, 204, 204, 204]
+    expect read_file_bytes("p.ppm") == concat(["P6\n4 1\n255\n", pixels])
+
+    expect run_command("m --dpi 254 --ink-limit 310 --out p.ppm")
+      == refusal(4, "over the ink limit: 1 pixel, up to 340.0%, first in patch deeper")
+    expect run_command("m --dpi 25400 --ink-limit 339 --out p.ppm")
+      == refusal(4, "over the ink limit: 10000 pixels, up to 340.0%, first in patch deeper")
+    expect run_command("m --dpi 254 --ink-limit 340 --out p.ppm") == CommandResult {}
+  })
+}
+
+test "ink that's covered, off the page or just at the limit isn't marked" with scenarios {
+  with_tool(() => {
+    patches = tint("hidden", "0", "0.3", "100 100 100 100")
+      + tint("outside", "5", "6", "100 100 100 100")
+      + strip("full", ("-1", "99.9 70.1 70 60"), ("1", "33.3 99.9 66.8 100"))
+    write_file("m", "page 0.3 0.1\n{process_inks}\n{patches}")
+    expect run_command("m --dpi 254 --ink-limit 300 --out p.ppm") == CommandResult {}
+    expect run_command("m --dpi 25400 --ink-limit 300 --out p.ppm") == CommandResult {}
+    expect run_command("m --dpi 254 --ink-limit 299 --out p.ppm")
+      == refusal(4, "over the ink limit: 3 pixels, up to 300.0%, first in patch full")
+  })
+}
+
+test "the ink limit hides neither a warning nor a failure to write" with scenarios {
+  with_tool(() => {
+    write_file("m", ramp())
+    stderr = "coons: warning: --max-depth 0 left 1 patch coarse, starting with ramp\n"
+      + "coons: over the ink limit: 1 pixel, up to 200.0%, first in patch ramp\n"
+    expect run_command("m --dpi 254 --ink-limit 199 --max-depth 0 -o out")
+      == CommandResult { exit_code: 4, stderr }
+
+    lost = run_command("m --dpi 254 --ink-limit 199 -o no/folder")
+    expect lost.exit_code == 3 and not lost.stderr.contains("ink limit")
+  })
+}
+
+test "an ink limit is from 1 to 800, and needs a file with inks" with scenarios {
+  with_tool(() => {
+    write_file("m", ramp())
+    for limit in ["0", "801", "-1", "300.5", "lots"] {
+      expect run_command("m --dpi 254 --ink-limit {limit} -o out").exit_code == 2
+    }
+
+    expect run_command("in -r 1 --ink-limit 300 -o out")
+      == refusal(2, "--ink-limit needs a file with inks")
+    expect read_file("out") is none
+    expect run_command("m --dpi 254 --ink-limit 1 -o out").exit_code == 4
+    expect run_command("m --dpi 254 --ink-limit 800 -o out").exit_code == 0
+  })
+}

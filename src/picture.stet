@@ -4,7 +4,7 @@ import ./band { Band }
 import ./ink { Palette }
 import ./mesh { Color, Mesh, Nanometers, Patch }
 import ./pieces { Piece, Receiver, Splitter }
-import ./press { Press, View }
+import ./press { Excess, Press, View }
 import ./quality { Depth, Settings }
 import ./reader { Artwork }
 import ./seam
@@ -107,23 +107,27 @@ fn pixels_in(length: Nanometers, dpi: Dpi) -> Int {
   (length * dpi + nanometers_per_inch / 2) / nanometers_per_inch
 }
 
-// Returns the positions of the patches that the depth limit left coarse somewhere in the picture.
-pub fn Picture.write_ppm<E>(self, add: fn([u8]) fails E, view: View = View {}) -> List<Int> {
+// `coarse_patches` has the positions of the patches that the depth limit left coarse somewhere in
+// the picture, and `excess` is none unless a pixel is over the ink limit.
+pub data Findings { coarse_patches: List<Int> = [], excess: Excess? = none }
+
+pub fn Picture.write_ppm<E>(self, add: fn([u8]) fails E, view: View = View {}) -> Findings {
   add("P6\n{@width} {@height}\n255\n")
   band_rows = min(max_band_pixels / @width, max_band_rows)
   tops = List.filled_by(@height.ceil_div(band_rows), index => index * band_rows)
-  var coarse_patches = Set<Int>()
+  var coarse_patches = Set<Int>(), excess: Excess? = none
   for group in tops.chunks(bands_at_once) {
     for rows in parallel.map(group, top => @render_rows(top, min(top + band_rows, @height), view)) {
       add(rows.bytes)
       coarse_patches.extend(rows.coarse_patches)
+      if rows.excess is some(more) { excess = more.plus(excess) }
     }
   }
 
-  coarse_patches.keys().sorted()
+  Findings { coarse_patches: coarse_patches.keys().sorted(), excess }
 }
 
-type Rows { bytes: List<u8>, coarse_patches: List<Int> }
+type Rows { bytes: List<u8>, coarse_patches: List<Int>, excess: Excess? = none }
 
 fn Picture.render_rows(self, top: Size, bottom: Size, view: View = View {}) -> Rows {
   var band = Band(@width, top, bottom, @paper), coarse_patches = List<Int>()
@@ -135,8 +139,9 @@ fn Picture.render_rows(self, top: Size, bottom: Size, view: View = View {}) -> R
     band = take painter.band
   }
 
-  bytes = if @press is some(press) { press.print(band, view) } else { band.to_bytes() }
-  Rows { bytes, coarse_patches }
+  press = @press else return Rows { bytes: band.to_bytes(), coarse_patches }
+  (bytes, excess) = press.print(band, view)
+  Rows { bytes, coarse_patches, excess }
 }
 
 // Paints one patch's pieces on a band.

@@ -168,7 +168,8 @@ test "every row comes out in its place" {
   }
 
   var ppm = List<u8>()
-  expect picture_of_tiles(stripes, width, height).write_ppm(bytes => ppm.extend(bytes)).is_empty()
+  expect picture_of_tiles(stripes, width, height).write_ppm(bytes => ppm.extend(bytes))
+    == Findings {}
   expect ppm.size == expected.size
   for at, byte in ppm { expect byte == expected[at] }
 }
@@ -180,7 +181,8 @@ test "coarse patches are listed once each, in the file's order, wherever they ar
   for index in [0, 2, 3, 4] { tiles[index].sides[0].corner.color = 0xffffff }
 
   // The second needs no splitting, and the last is off the page.
-  expect picture_of_tiles(tiles, 4, 2200, max_depth: 1).write_ppm(_ => {}) == [0, 2, 3]
+  expect picture_of_tiles(tiles, 4, 2200, max_depth: 1).write_ppm(_ => {}).coarse_patches
+    == [0, 2, 3]
 }
 
 // At 254 dpi, a pixel is 100,000 nm.
@@ -272,4 +274,23 @@ test "inks are blended as percentages, and not as light" {
   for i in [1, 2] { ramp.sides[i].corner.mix[0] = 10_000 }
   expect inked_row([ramp], 4).render_rows(0, 1).bytes.chunks(3).map(rgb => rgb[0])
     == [175, 125, 75, 25]
+}
+
+test "marked pixels are summed up over all the bands, and the earliest patch is named" {
+  tiles = [
+    (500, 510, 5000),
+    (2190, 2300, 5001),
+    (0, 10, 6000),
+    (1000, 1100, 9000),
+    (1050, 1100, 0),
+  ].map(((top, bottom, hundredths)) => {
+    var patch = tile("{top}", 0, top, 4, bottom, 0)
+    for edit own in patch.sides { own.corner.mix[0] = u16(hundredths) }
+    patch
+  })
+
+  page = Page { width: 400_000, height: 220_000_000, paper: 0xffffff }
+  artwork = Artwork { page, inks: [Ink { name: "black", color: 0 }], mesh: Mesh(tiles) }
+  expect Picture(artwork, 254, 24).write_ppm(_ => {}, View { ink_limit: 50 }).excess
+    == Excess { pixels: 4 * (10 + 10 + 50), highest: 90 * ink.one_percent, first_layer: 1 }
 }
