@@ -3,9 +3,11 @@
 import math { tau }
 import random { Rng }
 import vectors { Vec2, vec2 }
+import ./ink { InkIndex, Inks }
 import ./mesh { Color, Mesh, Patch, Place }
 import ./model { Spot, Wanted }
 import ./picture { Dpi, Picture }
+import ./press { View }
 import ./reader { Artwork, Page }
 import ./samples
 
@@ -13,21 +15,42 @@ import ./samples
 const radius = 0.21
 const tolerance = 1.501
 
-// Returns a square picture's pixels, which are none where the paper shows. It allows no warning.
-fn render(patches: List<Patch>, dpi: Dpi, side: Int) -> List<[F64; 3]?> {
+// The bytes of a square picture. It allows no warning.
+fn bytes_of(page: Picture, view: View = View {}) -> List<u8> {
+  var ppm = List<u8>()
+  expect page.write_ppm(bytes => ppm.extend(bytes), view).coarse_patches.is_empty()
+  copy (ppm.strip_prefix("P6\n{page.width} {page.width}\n255\n") else panic("the header is wrong"))
+}
+
+// Returns a square picture's pixels, which are none where the paper shows.
+fn render(patches: List<Patch>, dpi: Dpi, side: Int) -> List<List<F64>?> {
   length = side * 25_400_000 / dpi
   [on_black, on_white] = [0, 0xffffff].map(paper => {
     page = Page { width: length, height: length, paper: u32(paper) }
-    var ppm = List<u8>()
-    findings =
-      Picture(Artwork { page, mesh: Mesh(patches) }, dpi, 40).write_ppm(bytes => ppm.extend(bytes))
-    expect findings.coarse_patches.is_empty()
-    copy (ppm.strip_prefix("P6\n{side} {side}\n255\n") else panic("the header is wrong"))
+    bytes_of(Picture(Artwork { page, mesh: Mesh(patches) }, dpi, 40))
   }) else panic("there are two papers")
 
   List.filled_by(side * side, i => {
-    [r, g, b] = on_black[3 * i..3 * i + 3] else panic("a pixel has three bytes")
-    if r == on_white[3 * i] { some([F64(r), F64(g), F64(b)]) } else { none }
+    rgb = on_black[3 * i..3 * i + 3]
+    if rgb[0] == on_white[3 * i] { some(rgb.map(level => F64(level))) } else { none }
+  })
+}
+
+const cream: Color = 0xf0e6dc
+
+// The same, with the proof's levels and then each plate's. One of the inks has to be a varnish.
+fn render_inks(patches: List<Patch>, inks: Inks, dpi: Dpi, side: Int) -> List<List<F64>?> {
+  length = side * 25_400_000 / dpi
+  page = Page { width: length, height: length, paper: cream }
+  picture = Picture(Artwork { page, inks, mesh: Mesh(patches) }, dpi, 40)
+  proof = bytes_of(picture)
+  plates = List.filled_by(inks.size, i => bytes_of(picture, View { plate: InkIndex(i) }))
+  varnish = inks.find_where(own => own.name == "varnish") else panic("there's a varnish")
+  List.filled_by(side * side, i => {
+    levels = proof[3 * i..3 * i + 3] + plates.map(plate => plate[3 * i])
+    if plates[varnish][3 * i] == 0 { return some(levels.map(level => F64(level))) }
+    expect levels[..3] == [0xf0, 0xe6, 0xdc] and levels[3..].all(level => level == 255)
+    none
   })
 }
 
@@ -49,9 +72,15 @@ fn least_height_around(patch: Patch, spot: Spot, distance: F64) -> F64? {
 // Counts the pixels of each kind, so that a test can tell that it judged some.
 data Tally { bare: Int = 0, painted: Int = 0, overlapped: Int = 0, folded: Int = 0 }
 
-fn Tally.judge(edit self, patches: List<Patch>, dpi: Dpi, side: Int) {
+fn Tally.judge(edit self, patches: List<Patch>, dpi: Dpi, side: Int, inks: Inks = []) {
+  pixels = if inks.is_empty() {
+    render(patches, dpi, side)
+  } else {
+    render_inks(patches, inks, dpi, side)
+  }
+
   pixel_size = 25.4 / F64(dpi)
-  for index, pixel in render(patches, dpi, side) {
+  for index, pixel in pixels {
     target = (vec2(F64(index % side), F64(index / side)) + 0.5) * pixel_size
     spots = patches.map(patch => model.spots_at(patch, target))
     covering = spots.count(found => not found.is_empty())
@@ -65,7 +94,16 @@ fn Tally.judge(edit self, patches: List<Patch>, dpi: Dpi, side: Int) {
     top = spots.find_last_where(found => not found.is_empty()) else 0
     heights =
       spots[top].filter_map(spot => least_height_around(patches[top], spot, radius * pixel_size))
-    wanted = Wanted { target, radius: radius * pixel_size, least_height: 0, levels, tolerance }
+    wanted = Wanted {
+      target,
+      radius: radius * pixel_size,
+      least_height: 0,
+      levels,
+      tolerance,
+      inks,
+      paper: cream,
+    }
+
     on_top = Wanted { ..wanted, least_height: heights.max() else 0 }
     expect model.has_spot(patches[top], on_top, spots[top])
       or patches[top + 1..].any(patch => model.has_spot(patch, wanted))
@@ -185,4 +223,47 @@ test "a patch that's collapsed onto a line shows the colors that it has there" {
   }
 
   expect tally.painted > 20
+}
+
+// One spot of the mesh has to account for a pixel's proof and for all of its plates.
+test "the proof and every plate show the inks of one spot on the top layer" {
+  set_time_limit(120s)
+  var rng = random.new(each(0..4)), tally = Tally {}
+  for patches in [
+    tangled_patches(1, edit rng),
+    tangled_patches(3, edit rng),
+    samples.random_grid(edit rng),
+  ] {
+    (inked, inks) = samples.varnished(patches, edit rng)
+    tally.judge(inked, 20, 32, inks)
+  }
+
+  expect tally.bare > 500 and tally.overlapped > 50 and tally.folded > 50
+}
+
+test "close-ups show the right inks" {
+  set_time_limit(120s)
+  (dpi, zoom) = each((2400, 1), (600, 20), (100_000, 1), (100_000, 200))
+  var rng = random.new(dpi + zoom), tally = Tally {}
+  for round in 0..6 {
+    shapes = if round % 2 == 0 {
+      tangled_patches(2, edit rng)
+    } else {
+      samples.random_grid(edit rng)
+    }
+
+    (patches, inks) = samples.varnished(shapes, edit rng)
+    patch = patches[rng.below(patches.size)]
+    for landmark in Landmark.all {
+      spot = find_landmark(patch, landmark, edit rng) else continue
+      tally.judge(
+        framed(patches, model.position(patch, spot.x, spot.y), zoom, dpi, 10),
+        dpi,
+        10,
+        inks,
+      )
+    }
+  }
+
+  expect tally.bare > 50 and tally.painted > 500
 }

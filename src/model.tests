@@ -110,20 +110,35 @@ pub fn spots_at(patch: Patch, target: Vec2<F64>) -> List<Spot> {
 // In a fold, the greater height is on top.
 pub fn height(spot: Spot) -> F64 { spot.y + spot.x / 8 }
 
-// A spot within `radius` of `target`, at `least_height` or above, whose three levels are each
-// within `tolerance` of `levels`.
+// A spot within `radius` of `target`, at `least_height` or above, whose levels are each within
+// `tolerance` of `levels`. With inks, those are the proof's three and then each plate's.
 pub data Wanted {
   target: Vec2<F64>,
   radius: F64,
   least_height: F64,
-  levels: [F64; 3],
+  levels: List<F64>,
   tolerance: F64,
+  inks: List<Ink> = [],
+  paper: Color = 0xffffff,
+}
+
+fn Wanted.levels_at(self, patch: Patch, spot: Spot) -> List<F64> {
+  if not @inks.is_empty() { return ink_levels(patch, spot.x, spot.y, @inks, @paper) }
+  List.filled_by(3, channel => level(patch, spot.x, spot.y, channel))
+}
+
+fn Wanted.has_levels(self, levels: [F64]) -> Bool {
+  for channel, own in levels {
+    if not ((own - @levels[channel]).abs() <= @tolerance) { return false }
+  }
+
+  true
 }
 
 fn Wanted.is_met_by(self, patch: Patch, spot: Spot) -> Bool {
   (position(patch, spot.x, spot.y) - @target).length() <= @radius
     and height(spot) >= @least_height
-    and [0, 1, 2].all(i => (level(patch, spot.x, spot.y, i) - @levels[i]).abs() <= @tolerance)
+    and @has_levels(@levels_at(patch, spot))
 }
 
 // The guesses only save time.
@@ -132,7 +147,7 @@ pub fn has_spot(patch: Patch, wanted: Wanted, guesses: [Spot] = []) -> Bool {
 }
 
 // Searches a square of parameters, unless its corners rule it out. Heights and levels are most
-// extreme at a corner.
+// extreme at a corner, apart from those of a proof in inks.
 fn has_spot_in(patch: Patch, wanted: Wanted, origin: Spot, size: F64) -> Bool {
   steps = [vec2(0.0, 0.0), vec2(size, 0.0), vec2(0.0, size), vec2(size, size)]
   corners = steps.map(step => origin + step)
@@ -142,8 +157,12 @@ fn has_spot_in(patch: Patch, wanted: Wanted, origin: Spot, size: F64) -> Bool {
   bulge = bulge_along(patch, corners, steps[1]) + bulge_along(patch, corners, steps[2])
   if distance_to_box(offsets) > wanted.radius + bulge { return false }
 
+  levels = corners.map(corner => wanted.levels_at(patch, corner))
   for channel, shown in wanted.levels {
-    errors = corners.map(corner => level(patch, corner.x, corner.y, channel) - shown)
+    errors = levels.map(own => own[channel] - shown)
+
+    // A proof that's wrong while the plates are right is only ruled out in a tiny square.
+    if not wanted.inks.is_empty() and channel < 3 and size > 1e-3 { continue }
     if errors.all(error => error > wanted.tolerance) { return false }
     if errors.all(error => error < -wanted.tolerance) { return false }
   }

@@ -1,7 +1,7 @@
 import random
 import tasks
 import vectors { Vec2, vec2 }
-import ./ink { Hundredths, Ink, Inks }
+import ./ink { Hundredths, Ink, InkIndex, Inks }
 import ./mesh { Corner, Edge, Mesh, Patch, Place, Side }
 import ./model
 import ./reader { Page }
@@ -12,14 +12,14 @@ const dpi = 50
 const side = 79
 const pixels_per_millimeter = 50 / 25.4
 
-fn picture_of(patches: List<Patch>, max_depth: Depth, paper: Color) -> Picture {
+fn picture_of(patches: List<Patch>, max_depth: Depth, paper: Color, inks: Inks = []) -> Picture {
   page = Page { width: 40_000_000, height: 40_000_000, paper }
-  Picture(Artwork { page, mesh: Mesh(patches) }, dpi, max_depth)
+  Picture(Artwork { page, inks, mesh: Mesh(patches) }, dpi, max_depth)
 }
 
-fn bytes_of(page: Picture) -> List<u8> {
+fn bytes_of(page: Picture, view: View = View {}) -> List<u8> {
   var ppm = List<u8>()
-  _ = page.write_ppm(bytes => ppm.extend(bytes))
+  _ = page.write_ppm(bytes => ppm.extend(bytes), view)
   copy (ppm.strip_prefix("P6\n79 79\n255\n") else panic("the header is wrong"))
 }
 
@@ -293,4 +293,87 @@ test "marked pixels are summed up over all the bands, and the earliest patch is 
   artwork = Artwork { page, inks: [Ink { name: "black", color: 0 }], mesh: Mesh(tiles) }
   expect Picture(artwork, 254, 24).write_ppm(_ => {}, View { ink_limit: 50 }).excess
     == Excess { pixels: 4 * (10 + 10 + 50), highest: 90 * ink.one_percent, first_layer: 1 }
+}
+
+fn tangle_or_grid(edit rng: random.Rng) -> List<Patch> {
+  if rng.chance(0.5) { [samples.random_patch(edit rng)] } else { samples.random_grid(edit rng) }
+}
+
+test "an ink that's solid at every corner is black at every center inside, at any depth limit" {
+  set_time_limit(120s)
+  var rng = random.new(each(0..5))
+  (patches, inks) = samples.varnished(tangle_or_grid(edit rng), edit rng)
+  plate = inks.find_where(own => own.name == "varnish") else panic("there's a varnish")
+  bytes = bytes_of(picture_of(patches, each(0, 2, 24), 0x808080, inks), View { plate })
+  expect bytes.all(level => level is 0 | 255)
+  pixels = bytes.chunks(3).map(rgb => if rgb == [0, 0, 0] { some([u8(0); 3]) } else { none })
+  expect expect_inside_painted(patches, pixels) > 500
+}
+
+// A plate gives a percentage to half a level, and the proof and the marks have to fit those.
+test "the proof, the plates and the ink limit are in register, at any depth limit" {
+  set_time_limit(120s)
+  var rng = random.new(each(0..8))
+  inks = samples.random_inks(edit rng)
+  patches = samples.inked(tangle_or_grid(edit rng), inks.size, edit rng)
+  max_depth: Depth = each(0, 3, 24)
+  page = picture_of(patches, max_depth, 0xf0e6dc, inks)
+  views = [View {}] + List.filled_by(inks.size, i => View { plate: InkIndex(i) })
+  pictures = views.map(view => bytes_of(page, view))
+  expect pictures[1] == bytes_of(picture_of(patches, max_depth, 0, inks), views[1])
+
+  // No pixel of this paper's proof is as green as a mark.
+  ink_limit = 35 * inks.size
+  marked = views.map(view => bytes_of(page, View { ..view, ink_limit }))
+  var marks = 0
+  for at in 0..3 * side * side by 3 {
+    is_marked = marked[0][at..at + 3] == [0, 255, 0]
+    for i, picture in marked {
+      expect picture[at..at + 3]
+        == if is_marked { marked[0][at..at + 3] } else { pictures[i][at..at + 3] }
+    }
+
+    shares = pictures[1..].map(plate => 1 - F64(plate[at]) / 255)
+    over = 100 * shares.sum() - F64(ink_limit)
+    expect (over > 0) == is_marked or over.abs() <= F64(inks.size) * 50.001 / 255
+    var red = 240.0
+    for i, own in inks { red *= 1 - shares[i] * (1 - F64(own.color >> 16) / 255) }
+    expect (F64(pictures[0][at]) - red).abs() <= 0.5 + F64(inks.size) / 2
+    if is_marked { marks += 1 }
+  }
+
+  for view in views {
+    expect (page.write_ppm(_ => {}, View { ..view, ink_limit }).excess?.pixels else 0) == marks
+  }
+}
+
+test "corners that total just the limit are never marked, and a hundredth more always is" {
+  set_time_limit(120s)
+  var rng = random.new(each(0..6))
+  var patch = samples.random_patch(edit rng)
+  more = each(0, 1)
+  for edit own in patch.sides {
+    (first, second) = (2000 + rng.below(3000), 2000 + rng.below(3000))
+    own.corner.color = 0
+    own.corner.mix = [
+      u16(first),
+      0,
+      5000,
+      0,
+      u16(second),
+      0,
+      0,
+      u16(10_000 - first - second + more),
+    ]
+  }
+
+  page = picture_of([patch], each(0, 3, 24), 0xffffff, List.filled(8, Ink { name: "", color: 0 }))
+
+  // The third ink is halfway between two levels, so a rounding error would show as a speck.
+  plate = bytes_of(page, View { plate: 2 })
+  expect plate.all(level => level is 128 | 255)
+  expect bytes_of(page, View { plate: 1 }).all(level => level == 255)
+  painted = plate.count(level => level == 128) / 3
+  marks = page.write_ppm(_ => {}, View { ink_limit: 150 }).excess?.pixels else 0
+  expect painted > 500 and marks == more * painted
 }

@@ -161,6 +161,19 @@ pub fn inked(take patches: List<Patch>, ink_count: Int, edit rng: Rng) -> List<P
   patches
 }
 
+// Gives the patches random inks. One is a clear varnish that's solid everywhere, so its plate shows
+// just which pixels are painted.
+pub fn varnished(patches: List<Patch>, edit rng: Rng) -> (List<Patch>, Inks) {
+  var inks = random_inks(edit rng), coated = inked(patches, inks.size, edit rng)
+  varnish = rng.below(inks.size)
+  inks[varnish] = Ink { name: "varnish", color: 0xffffff }
+  for edit patch in coated {
+    for edit side in patch.sides { side.corner.mix[varnish] = 10_000 }
+  }
+
+  (coated, inks)
+}
+
 type Gatherer { pieces: List<Piece> = [] }
 
 Gatherer is Receiver {
