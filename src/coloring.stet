@@ -17,6 +17,9 @@ pub fn Coloring.new(palette: Palette?, corners: [Mix; 4]) -> Coloring {
 }
 
 pub fn Coloring.levels(self, point: Point, uv: Vec2<F64>) -> Levels {
+  claim never panics
+  claim terminates
+
   :inks(palette, corners) = self else return Levels { proof: point.levels() }
   coverage = ink.blend(corners, Spot.nearest(uv))
 

@@ -38,15 +38,37 @@ pub const solid = 100 * one_percent
 
 // The corners are in the patch's order.
 pub fn blend(corners: [Mix; 4], spot: Spot) -> Coverage {
-  [a, b, c, d] = corners
+  claim never panics
+  claim every i in 0..max_inks { result[i] == bilinear(corners, spot, i) }
+
   var coverage: Coverage = [0; max_inks]
   for i in 0..max_inks {
-    top = Int(a[i]) * (steps - spot.u) + Int(b[i]) * spot.u
-    bottom = Int(d[i]) * (steps - spot.u) + Int(c[i]) * spot.u
-    coverage[i] = top * (steps - spot.v) + bottom * spot.v
+    invariant every done in 0..i { coverage[done] == bilinear(corners, spot, done) }
+
+    coverage[i] = blend_one(corners, spot, i)
   }
 
   coverage
+}
+
+fn blend_one(corners: [Mix; 4], spot: Spot, i: InkIndex) -> Amount {
+  claim never panics
+  claim result == bilinear(corners, spot, i)
+
+  top = Int(corners[0][i]) * (steps - spot.u) + Int(corners[1][i]) * spot.u
+  bottom = Int(corners[3][i]) * (steps - spot.u) + Int(corners[2][i]) * spot.u
+  proof blend_is_at_most(corners[0][i], corners[1][i], spot.u, 10_000)
+  proof blend_is_at_most(corners[3][i], corners[2][i], spot.u, 10_000)
+  proof blend_is_at_most(top, bottom, spot.v, 10_000 * steps)
+  top * (steps - spot.v) + bottom * spot.v
+}
+
+pub spec fn bilinear(corners: [Mix; 4], spot: Spot, i: InkIndex) -> Int {
+  (u, v) = (spot.u, spot.v)
+  (steps - u) * (steps - v) * corners[0][i]
+    + u * (steps - v) * corners[1][i]
+    + u * v * corners[2][i]
+    + (steps - u) * v * corners[3][i]
 }
 
 // The most that a pixel's percentages may total.
@@ -62,7 +84,57 @@ pub fn percent_text(amount: Total) -> Text {
   "{tenths / 10}.{tenths % 10}%"
 }
 
-pub fn plate_level(amount: Amount) -> u8 { u8((i128(solid - amount) * 255 + solid / 2) / solid) }
+pub fn plate_level(amount: Amount) -> u8 {
+  claim -solid < 2 * (Int(result) * solid - 255 * (solid - amount)) <= solid
+
+  u8((i128(solid - amount) * 255 + solid / 2) / solid)
+}
+
+pub proof fn flat_tints_are_exact(corners: [Mix; 4], spot: Spot, i: InkIndex) {
+  spec amount = blend(corners, spot)[i]
+  spec first = corners[0][i]
+
+  require every mix in corners { mix[i] == first }
+
+  claim 100 * amount == first * one_percent
+  claim if first == 0 { plate_level(amount) == 255 }
+  claim if first == 10_000 { plate_level(amount) == 0 }
+}
+
+pub proof fn corners_decide_the_limit(corners: [Mix; 4], spot: Spot, limit: Limit) {
+  spec is_marked = is_over(blend(corners, spot), limit)
+  claim if corners.all(mix => mix.sum() <= 100 * limit) { not is_marked }
+  claim if corners.all(mix => mix.sum() > 100 * limit) { is_marked }
+
+  spec coverage = blend(corners, spot)
+  [a, b, c, d] = corners
+  spec top = a.sum() * (steps - spot.u) + b.sum() * spot.u
+  spec bottom = d.sum() * (steps - spot.u) + c.sum() * spot.u
+  sums_blend(corners, spot, coverage, max_inks)
+  prove coverage.sum() == top * (steps - spot.v) + bottom * spot.v
+  blend_is_at_most(a.sum(), b.sum(), spot.u, 100 * limit)
+  blend_is_at_most(d.sum(), c.sum(), spot.u, 100 * limit)
+  blend_is_at_most(top, bottom, spot.v, 100 * limit * steps)
+  blend_is_at_most(-a.sum(), -b.sum(), spot.u, -100 * limit - 1)
+  blend_is_at_most(-d.sum(), -c.sum(), spot.u, -100 * limit - 1)
+  blend_is_at_most(-top, -bottom, spot.v, (-100 * limit - 1) * steps)
+}
+
+proof fn blend_is_at_most(from: Int, to: Int, at: Step, most: Int) {
+  claim if from <= most and to <= most { from * (steps - at) + to * at <= most * steps }
+}
+
+proof fn sums_blend(corners: [Mix; 4], spot: Spot, coverage: Coverage, count: Int) {
+  require 0 <= count <= max_inks
+  require every i in 0..max_inks { coverage[i] == bilinear(corners, spot, i) }
+  claim coverage[..count].sum()
+    == (steps - spot.u) * (steps - spot.v) * corners[0][..count].sum()
+      + spot.u * (steps - spot.v) * corners[1][..count].sum()
+      + spot.u * spot.v * corners[2][..count].sum()
+      + (steps - spot.u) * spot.v * corners[3][..count].sum()
+
+  if count > 0 { sums_blend(corners, spot, coverage, count - 1) }
+}
 
 // For each ink, the share of the red, green and blue that it takes away when it's solid.
 pub type Palette { absorbed: [Vec3<F64>; max_inks] }

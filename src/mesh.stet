@@ -1,5 +1,5 @@
 // The artwork as the designer saved it. Its numbers are whole, so that "the same edge" is exact.
-import ./ink { Mix, no_ink }
+import ./ink { Mix, Spot, Step, no_ink, steps }
 
 // A kilometer each way. Within that, floats place a point to far less than a pixel.
 pub type Nanometers = Int where -1_000_000_000_000 <= it <= 1_000_000_000_000
@@ -131,6 +131,46 @@ pub proof fn shared_edges_meet(mesh: Mesh, p: Size, i: SideIndex, q: Size, j: Si
       == (b.corner, b.start_handle, b.end_handle, b_end)
     or (a.corner, a.start_handle, a.end_handle, a_end)
       == (b_end, b.end_handle, b.start_handle, b.corner)
+}
+
+// Two patches have the very same percentages all along an edge that they share.
+pub proof fn shared_edges_match_in_ink(
+  mesh: Mesh,
+  p: Size,
+  i: SideIndex,
+  q: Size,
+  j: SideIndex,
+  t: Step,
+) {
+  require p < mesh.patches.size, q < mesh.patches.size
+  require mesh.patches[p].sides[i].edge_name == mesh.patches[q].sides[j].edge_name
+
+  spec a = mesh.patches[p]
+  spec b = mesh.patches[q]
+  spec other_t = if a.edge(i) == b.edge(j) { t } else { steps - t }
+  claim ink.blend(a.mixes(), spot_along(i, t)) == ink.blend(b.mixes(), spot_along(j, other_t))
+
+  only_ends_count(a.mixes(), i, t)
+  only_ends_count(b.mixes(), j, other_t)
+  shared_edges_meet(mesh, p, i, q, j)
+}
+
+proof fn only_ends_count(corners: [Mix; 4], side: SideIndex, t: Step) {
+  claim every k in 0..ink.max_inks {
+    ink.bilinear(corners, spot_along(side, t), k)
+      == steps * ((steps - t) * corners[side][k] + t * corners[(side + 1) % 4][k])
+  } by {
+    cases side
+  }
+}
+
+spec fn spot_along(side: SideIndex, t: Step) -> Spot {
+  match side {
+    0 => Spot { u: t, v: 0 }
+    1 => Spot { u: steps, v: t }
+    2 => Spot { u: steps - t, v: steps }
+    else => Spot { u: 0, v: steps - t }
+  }
 }
 
 pub fn Mesh.new(take patches: List<Patch>) -> Mesh {

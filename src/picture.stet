@@ -130,6 +130,15 @@ pub fn Picture.write_ppm<E>(self, add: fn([u8]) fails E, view: View = View {}) -
 type Rows { bytes: List<u8>, coarse_patches: List<Int>, excess: Excess? = none }
 
 fn Picture.render_rows(self, top: Size, bottom: Size, view: View = View {}) -> Rows {
+  (band, coarse_patches) = @paint_rows(top, bottom)
+  press = @press else return Rows { bytes: band.to_bytes(), coarse_patches }
+  (bytes, excess) = press.print(band, view)
+  Rows { bytes, coarse_patches, excess }
+}
+
+// Also returns the patches that are coarse there. It's given no view, so that every view of a pixel
+// comes from one spot of one patch.
+fn Picture.paint_rows(self, top: Size, bottom: Size) -> (Band, List<Int>) {
   var band = Band(@width, top, bottom, @paper), coarse_patches = List<Int>()
   window = band.window
   for index, patch in @patches {
@@ -139,9 +148,7 @@ fn Picture.render_rows(self, top: Size, bottom: Size, view: View = View {}) -> R
     band = take painter.band
   }
 
-  press = @press else return Rows { bytes: band.to_bytes(), coarse_patches }
-  (bytes, excess) = press.print(band, view)
-  Rows { bytes, coarse_patches, excess }
+  (band, coarse_patches)
 }
 
 // Paints one patch's pieces on a band.

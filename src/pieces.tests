@@ -185,3 +185,35 @@ test "pieces get fine beside the diagonal of a saddle" {
   for i in [1, 3] { patch.sides[i].corner.mix[0] = 10_000 }
   expect inked_pieces(patch, inks, 12, 1e-4).all(piece => piece.is_fine())
 }
+
+// The proofs follow a vertex's point and not its parameters, which are what its inks come from.
+test "a grid's pieces fit together in their inks too, within patches and between them" {
+  set_time_limit(120s)
+  var rng = random.new(each(0..6))
+  inks = samples.random_inks(edit rng)
+  patches = samples.inked(samples.random_grid(edit rng), inks.size, edit rng)
+  max_depth: Depth = each(0, 2, 4, 24)
+
+  // How many pieces have each side, with the very same places and percentages at its ends.
+  var uses = Map<List<(Exact, ink.Coverage)>, Int>()
+  for patch in patches {
+    for piece in inked_pieces(patch, inks, max_depth, 1) {
+      ends = piece.corners.map(
+        own => (exact(own.point), ink.blend(patch.mixes(), ink.Spot.nearest(own.uv)))
+      )
+      for i in 0..3 { uses.increment([ends[i], ends[(i + 1) % 3]].sorted()) }
+    }
+  }
+
+  // Only the steps along the grid's outer edges have a piece on just one side.
+  var outer_steps = 0
+  for patch in patches {
+    for i, own in patch.sides {
+      if own.edge_name.contains("4") { continue }  // That's the middle corner.
+      seam = Seam(patch.edge(i), Settings { ..settings(max_depth), palette: Palette(inks) })
+      outer_steps += seam.cuts.size + 1
+    }
+  }
+
+  expect uses.count((_, count) => count != 2) == outer_steps
+}

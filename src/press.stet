@@ -41,11 +41,19 @@ fn Press.color(self, coverage: Coverage, plate: InkIndex?) -> [u8; 3] {
 
 // Returns three sRGB bytes for each pixel, row by row, and the marked pixels if there are any.
 pub fn Press.print(self, band: Band, view: View) -> (List<u8>, Excess?) {
+  claim @is_printed(result.0, band, view, band.pixel_count())
+  claim @sums_up(result.1, band, view, band.pixel_count())
+
   var bytes = List<u8>(), excess: Excess? = none
   bytes.reserve(3 * band.pixel_count())
   for at in 0..band.pixel_count() {
+    invariant @is_printed(bytes, band, view, at)
+    invariant @sums_up(excess, band, view, at)
+
     source = band.source(at)
     coverage = @coverage(source)
+    prove coverage == @coverage_at(band, at)
+    prove (source is not none and view.marks(coverage)) == @is_marked(band, view, at)
     if source is some(shown) and view.marks(coverage) {
       bytes.extend(mark)
       excess =
@@ -56,4 +64,62 @@ pub fn Press.print(self, band: Band, view: View) -> (List<u8>, Excess?) {
   }
 
   (bytes, excess)
+}
+
+// The rest is for claims. A pixel's percentages don't depend on the view.
+spec fn Press.coverage_at(self, band: Band, at: Size) -> Coverage {
+  if band.source(at) is some(shown) and @layers.get(shown.layer) is some(corners) {
+    return ink.blend(corners, ink.Spot.nearest(shown.uv))
+  }
+
+  [0; ink.max_inks]
+}
+
+spec fn Press.is_marked(self, band: Band, view: View, at: Size) -> Bool {
+  view.ink_limit is some(limit) and @coverage_at(band, at).sum() > limit * ink.one_percent
+}
+
+spec fn Press.shows(self, band: Band, view: View, at: Size) -> [u8; 3] {
+  coverage = @coverage_at(band, at)
+  if @is_marked(band, view, at) { return [0, 255, 0] }
+  if view.plate is some(index) { return [ink.plate_level(coverage[index]); 3] }
+  @palette.proof_color(coverage, @paper)
+}
+
+// The bytes are those of the band's first `count` pixels.
+spec fn Press.is_printed(self, bytes: [u8], band: Band, view: View, count: Size) -> Bool {
+  count <= band.pixel_count() and bytes.size == 3 * count and every at in 0..count {
+    [bytes[3 * at], bytes[3 * at + 1], bytes[3 * at + 2]] == @shows(band, view, at)
+  }
+}
+
+// Among the band's first `count` pixels, the excess has the number that are marked, their highest
+// total and their earliest patch.
+spec fn Press.sums_up(self, excess: Excess?, band: Band, view: View, count: Size) -> Bool {
+  if count > band.pixel_count() { return false }
+  found = excess else return @count_marks(band, view, count) == 0
+  found.pixels > 0
+    and found.pixels == @count_marks(band, view, count)
+    and (every at in 0..count {
+      if @is_marked(band, view, at) {
+        @coverage_at(band, at).sum() <= found.highest
+          and band.source(at) is some(shown)
+          and shown.layer >= found.first_layer
+      }
+    })
+    and (any at in 0..count {
+      @is_marked(band, view, at) and @coverage_at(band, at).sum() == found.highest
+    })
+    and any at in 0..count {
+      @is_marked(band, view, at) and band.source(at)?.layer == found.first_layer
+    }
+}
+
+spec fn Press.count_marks(self, band: Band, view: View, count: Size) -> Int {
+  require count <= band.pixel_count()
+  claim (result == 0) == every at in 0..count { not @is_marked(band, view, at) }
+  claim result >= 0
+
+  if count == 0 { return 0 }
+  @count_marks(band, view, count - 1) + if @is_marked(band, view, count - 1) { 1 } else { 0 }
 }
