@@ -42,11 +42,7 @@ pub fn blend(corners: [Mix; 4], spot: Spot) -> Coverage {
   claim every i in 0..max_inks { result[i] == bilinear(corners, spot, i) }
 
   var coverage: Coverage = [0; max_inks]
-  for i in 0..max_inks {
-    invariant every done in 0..i { coverage[done] == bilinear(corners, spot, done) }
-
-    coverage[i] = blend_one(corners, spot, i)
-  }
+  for i in 0..max_inks { coverage[i] = blend_one(corners, spot, i) }
 
   coverage
 }
@@ -57,6 +53,8 @@ fn blend_one(corners: [Mix; 4], spot: Spot, i: InkIndex) -> Amount {
 
   top = Int(corners[0][i]) * (steps - spot.u) + Int(corners[1][i]) * spot.u
   bottom = Int(corners[3][i]) * (steps - spot.u) + Int(corners[2][i]) * spot.u
+
+  // No blend is more than solid.
   proof blend_is_at_most(corners[0][i], corners[1][i], spot.u, 10_000)
   proof blend_is_at_most(corners[3][i], corners[2][i], spot.u, 10_000)
   proof blend_is_at_most(top, bottom, spot.v, 10_000 * steps)
@@ -90,6 +88,7 @@ pub fn plate_level(amount: Amount) -> u8 {
   u8((i128(solid - amount) * 255 + solid / 2) / solid)
 }
 
+// An ink that's the same at all four corners is just that everywhere.
 pub proof fn flat_tints_are_exact(corners: [Mix; 4], spot: Spot, i: InkIndex) {
   spec amount = blend(corners, spot)[i]
   spec first = corners[0][i]
@@ -101,6 +100,7 @@ pub proof fn flat_tints_are_exact(corners: [Mix; 4], spot: Spot, i: InkIndex) {
   claim if first == 10_000 { plate_level(amount) == 0 }
 }
 
+// If a patch's corners are all on one side of the limit, so is every spot of it.
 pub proof fn corners_decide_the_limit(corners: [Mix; 4], spot: Spot, limit: Limit) {
   spec is_marked = is_over(blend(corners, spot), limit)
   claim if corners.all(mix => mix.sum() <= 100 * limit) { not is_marked }
@@ -111,10 +111,14 @@ pub proof fn corners_decide_the_limit(corners: [Mix; 4], spot: Spot, limit: Limi
   spec top = a.sum() * (steps - spot.u) + b.sum() * spot.u
   spec bottom = d.sum() * (steps - spot.u) + c.sum() * spot.u
   sums_blend(corners, spot, coverage, max_inks)
+
+  // The total is a blend of the corners' totals, so it's no more than the greatest of them.
   prove coverage.sum() == top * (steps - spot.v) + bottom * spot.v
   blend_is_at_most(a.sum(), b.sum(), spot.u, 100 * limit)
   blend_is_at_most(d.sum(), c.sum(), spot.u, 100 * limit)
   blend_is_at_most(top, bottom, spot.v, 100 * limit * steps)
+
+  // Nor is it less than the least.
   blend_is_at_most(-a.sum(), -b.sum(), spot.u, -100 * limit - 1)
   blend_is_at_most(-d.sum(), -c.sum(), spot.u, -100 * limit - 1)
   blend_is_at_most(-top, -bottom, spot.v, (-100 * limit - 1) * steps)

@@ -159,8 +159,6 @@ proof fn only_ends_count(corners: [Mix; 4], side: SideIndex, t: Step) {
   claim every k in 0..ink.max_inks {
     ink.bilinear(corners, spot_along(side, t), k)
       == steps * ((steps - t) * corners[side][k] + t * corners[(side + 1) % 4][k])
-  } by {
-    cases side
   }
 }
 
