@@ -3,8 +3,9 @@
 # isn't 0 is a gap.
 set -e
 
+# Takes the mesh, the resolution, the width and height to expect, and any more options.
 expect_black() {
-  "$PROGRAM" "$1" --dpi "$2" --max-depth 40 --out out.ppm 2> err
+  "$PROGRAM" "$1" --dpi "$2" --max-depth 40 $5 --out out.ppm 2> err
   [ ! -s err ] || { cat err; exit 1; }
   [ "$(sed -n '2{p;q;}' out.ppm)" = "$3 $4" ]
   [ "$(tail -n +4 out.ppm | wc -c)" -eq $(($3 * $4 * 3)) ]
@@ -44,3 +45,24 @@ printf 'page 254 0.00254\n%s\n' "$patch" > wide.mesh
 expect_black wide.mesh 100000 1000000 10
 printf 'page 0.00254 254\n%s\n' "$patch" > tall.mesh
 expect_black tall.mesh 100000 10 1000000
+
+# The same three in eight inks. The last is solid, and the others are blended from corner to corner,
+# but still total 450 with it.
+for mesh in grid wide tall; do
+  awk '
+    $1 == "corner" {
+      a = 50 + int(49 * sin($2 / 10 + $3 / 7)); b = 100 - a
+      $4 = a " " b " " b " " a " " a " " b " 50 100"
+    }
+    { print }
+    $1 == "page" { for (i = 1; i <= 8; i++) print "ink", "ink" i, (i < 8 ? "#00aeef" : "#000000") }
+  ' $mesh.mesh > inked-$mesh.mesh
+done
+expect_black inked-grid.mesh 600 4677 4677 "--ink-limit 450"
+expect_black inked-wide.mesh 100000 1000000 10 "--ink-limit 450 --plate ink8"
+expect_black inked-tall.mesh 100000 10 1000000 "--ink-limit 450"
+
+status=0
+"$PROGRAM" inked-grid.mesh --dpi 600 --ink-limit 449 --plate ink1 --out out.ppm 2> err || status=$?
+[ $status -eq 4 ]
+[ "$(cat err)" = "coons: over the ink limit: $((4677 * 4677)) pixels, up to 450.0%, first in patch 0.0" ]

@@ -1,0 +1,16 @@
+#!/bin/sh
+# Renders the examples. The checksums are from the program as it was before it had inks.
+set -e
+examples="$(dirname "$0")/../examples"
+
+[ "$("$PROGRAM" "$examples/dusk.mesh" --dpi 300 | cksum)" = "3545962973 6502577" ]
+[ "$("$PROGRAM" "$examples/awkward.mesh" --dpi 300 | cksum)" = "1418636508 6278213" ]
+[ "$("$PROGRAM" "$examples/awkward.mesh" --dpi 150 --max-depth 3 | cksum)" = "3954446334 1570893" ]
+
+# Its heaviest corner totals 320.
+"$PROGRAM" "$examples/inks.mesh" --dpi 300 --ink-limit 320 > proof.ppm
+status=0
+"$PROGRAM" "$examples/inks.mesh" --dpi 300 --ink-limit 280 > marked.ppm 2> err || status=$?
+[ $status -eq 4 ]
+grep -q '^coons: over the ink limit: [0-9]* pixels, up to 319\.[0-9]%, first in patch 0\.2$' err
+[ "$(wc -c < marked.ppm)" -eq "$(wc -c < proof.ppm)" ]
