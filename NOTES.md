@@ -15,9 +15,13 @@ None.
    percentages, and the proof, every plate and the ink limit all come from it.
 8. Rules 1 to 6 hold for inks too, in the proof and on every plate. A plate's bare paper is white.
 9. A file without inks gives the same picture as before there were inks, byte for byte, and about as
-   fast.
+   fast. A file with no overprinting patch gives the same picture and messages as before there was
+   overprinting, likewise.
 10. Where a patch has an ink at 0 in all four corners, its plate is exactly white, and at 100 exactly
-    black. A patch whose corners all total the ink limit or less is never marked.
+    black. A patch whose corners all total the ink limit or less is never marked. Where one patch
+    overprints another, their sums decide these instead.
+11. Overprinting never takes ink away, and an ink that the patch has at 0 in all four corners stays
+    exactly as it was beneath.
 
 ## Other rules
 - A file without inks is blended in linear light.
@@ -51,3 +55,10 @@ None.
 - An ink's name is one word, and capitals matter.
 - The number of marked pixels is written without commas, and that line follows any warning. It isn't
   printed if the picture couldn't be written.
+- Patches that only meet aren't added to each other, whatever their edges are named (rule 2). A pixel
+  within a fifth of a pixel of where they meet gets just one of them, and an overprinting patch leaves
+  it to the earlier one (rule 11). An overlap of less than that may count as meeting.
+- An overprinting patch adds to the spread paint beneath it, but its own isn't added to other patches.
+- Spread paint isn't beneath the patches that are joined to its own by shared edges, directly or
+  through others. They push it aside even if they overprint, or it would show as a seam (rule 2).
+- An overprinting patch lies on a pixel, for the ink limit's report, even if it adds nothing there.
