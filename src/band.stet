@@ -85,16 +85,24 @@ pub fn Band.paint(edit self, piece: Piece, layer: Size) {
     if before.is_painted() { @pixels[at].is_painted() }
   }
 
+  window = @window
+  window.for_each_pixel(piece, layer, reach_of(piece), (at, painted) => {
+    edit pixel = @pixels[at]
+    if painted.covers(pixel) { pixel = painted }
+  })
+}
+
+// Visits the pixels whose centers are within `reach` of a piece, with what it would paint there.
+fn Window.for_each_pixel(self, piece: Piece, layer: Size, reach: F64, visit: fn(Size, Pixel)) {
   [a, b, c] = piece.corners
   triangle = Triangle { a: a.point.at, b: b.point.at, c: c.point.at }
-  reach = reach_of(piece)
   highest = min(min(a.point.at.y, b.point.at.y), c.point.at.y)
   lowest = max(max(a.point.at.y, b.point.at.y), c.point.at.y)
-  (top, bottom) = centers_between(highest - reach, lowest + reach, @window.top, @window.bottom)
+  (top, bottom) = centers_between(highest - reach, lowest + reach, @top, @bottom)
   for row in top..bottom {
     y = F64(row) + 0.5
     (from, to) = triangle.extent_between(y - reach, y + reach)
-    (left, right) = centers_between(from - reach, to + reach, 0, @window.width)
+    (left, right) = centers_between(from - reach, to + reach, 0, @width)
     for column in left..right {
       (shares, gap) = triangle.nearest(vectors.vec2(F64(column) + 0.5, y))
       if gap > reach { continue }
@@ -108,8 +116,7 @@ pub fn Band.paint(edit self, piece: Piece, layer: Size) {
         height: height_at(uv),
       }
 
-      edit pixel = @pixels[(row - @window.top) * @window.width + column]
-      if painted.covers(pixel) { pixel = painted }
+      visit((row - @top) * @width + column, painted)
     }
   }
 }
