@@ -4,9 +4,12 @@
 // pixels within its reach, in the color of its nearest point, unless another piece of the same
 // patch is nearer. That's what paints every center inside the true mesh, and not just inside the
 // triangles.
+part overprint
+
 import shading { Rgb }
 import vectors { Vec2, Vec3 }
-import ./mesh { Color }
+import ./ink { Coverage, Mix, Spot }
+import ./mesh { Color, Patch }
 import ./pieces { Piece }
 import ./quality
 import ./surface { Uv }
@@ -21,6 +24,9 @@ const fine_reach = quality.flatness + spare_reach
 type Pixel { color: Rgb, uv: Vec2<F32>, layer: Size, gap: F32, height: F32 }
 
 fn Pixel.is_painted(self) -> Bool { @gap < F32.infinity() }
+
+// Any other paint was spread by a coarse piece.
+fn Pixel.is_close(self) -> Bool { @gap <= F32(fine_reach) }
 
 // Where a patch folds over itself, the higher part is on top. Left to the order of the pieces, a
 // fold would be a patchwork of both. Both parameters count, so that a fold along either isn't a
@@ -42,7 +48,8 @@ fn Pixel.covers(self, below: Pixel) -> Bool {
 // The rows `top..bottom` of the picture.
 pub data Window { width: Size, top: Size, bottom: Size }
 
-pub type Band { pub readonly window: Window, pixels: List<Pixel> }
+// `added` has what overprints each pixel. It stays empty in a file where nothing does.
+pub type Band { pub readonly window: Window, pixels: List<Pixel>, added: List<Added?> = [] }
 
 // It starts unpainted.
 pub fn Band.new(width: Size, top: Size, bottom: Size, paper: Color) -> Band {
@@ -123,7 +130,7 @@ fn Window.for_each_pixel(self, piece: Piece, layer: Size, reach: F64, visit: fn(
 
 pub fn Band.pixel_count(self) -> Size { @pixels.size }
 
-// The part of a patch that a pixel shows.
+// The part of a patch that a pixel shows, beneath anything that overprints it.
 pub data Source { layer: Size, uv: Uv }
 
 // Pixels are counted row by row. Returns none for bare paper.

@@ -35,6 +35,7 @@ pub type Coverage = [Amount; max_inks]
 pub type Amount = Int where 0 <= it <= solid
 pub const one_percent = 100 * steps * steps
 pub const solid = 100 * one_percent
+pub const bare: Coverage = [0; max_inks]
 
 // The corners are in the patch's order.
 pub fn blend(corners: [Mix; 4], spot: Spot) -> Coverage {
@@ -67,6 +68,14 @@ pub spec fn bilinear(corners: [Mix; 4], spot: Spot, i: InkIndex) -> Int {
     + u * (steps - v) * corners[1][i]
     + u * v * corners[2][i]
     + (steps - u) * v * corners[3][i]
+}
+
+// Each ink stops at 100%.
+pub fn overprint(beneath: Coverage, above: Coverage) -> Coverage {
+  var sum = bare
+  for i in 0..max_inks { sum[i] = min(beneath[i] + above[i], solid) }
+
+  sum
 }
 
 // The most that a pixel's percentages may total.

@@ -263,3 +263,90 @@ test "an ink limit is from 1 to 800, and needs a file with inks" with scenarios 
     expect run_command("m --dpi 254 --ink-limit 800 -o out").exit_code == 0
   })
 }
+
+// A tint that overprints.
+fn glaze(name: Str, left: Str, right: Str, mix: Str) -> Text {
+  tint(name, left, right, mix).replace("patch {name}", "patch {name} overprint")
+}
+
+const two_inks = "ink rust #c08060\nink slate #8090a0"
+
+test "an overprinting patch adds to what's beneath it, and is as usual on bare paper"
+    with scenarios {
+  with_tool(() => {
+    patches = tint("art", "-1", "0.2", "85 15") + glaze("shadow", "0.1", "0.3", "0 50")
+    write_file("m", "page 0.4 0.1 #787878\n{two_inks}\n{patches}")
+    expect run_command("m --dpi 254") == CommandResult { stdout: "P6\n4 1\n255\nXA5@2+Z^bxxx" }
+  })
+}
+
+test "overprinting patches add in turn, and a later ordinary one replaces them" with scenarios {
+  with_tool(() => {
+    patches = tint("art", "-1", "1", "20 52")
+      + glaze("one", "0.1", "0.6", "5 12.25")
+      + glaze("two", "0.2", "0.7", "0 14.5")
+      + tint("label", "0.3", "0.8", "0 60")
+    write_file("m", "page 0.4 0.1\n{two_inks}\n{patches}")
+    expect run_command("m --dpi 254 --plate slate")
+      == CommandResult { stdout: "P6\n4 1\n255\nzzz[[[666fff" }
+  })
+}
+
+test "the ink limit judges the sums, in which each ink stops at 100" with scenarios {
+  with_tool(() => {
+    page = "page 0.3 0.1\n{process_inks}\n"
+    shadow = glaze("shadow", "0.1", "0.2", "0 0 0 90")
+    write_file("m", page + tint("art", "-1", "1", "80 70 70 30") + shadow)
+    expect run_command("m --dpi 254 --ink-limit 300 --out p.ppm")
+      == refusal(4, "over the ink limit: 1 pixel, up to 320.0%, first in patch shadow")
+
+    wide = glaze("shadow", "0.1", "2", "0 0 0 90")
+    write_file("m", page + tint("art", "-1", "1", "66.67 70.1 63.23 30") + wide)
+    expect run_command("m --dpi 254 --ink-limit 300 --plate cyan")
+      == CommandResult { stdout: "P6\n3 1\n255\nUUUUUUUUU" }
+  })
+}
+
+test "a marked pixel belongs to the last patch on it, even one that adds nothing" with scenarios {
+  with_tool(() => {
+    patches = tint("art", "-1", "1", "80 70")
+      + glaze("shadow", "-1", "0.2", "0 10")
+      + glaze("clear", "-1", "0.1", "0 0")
+      + glaze("last", "0.1", "1", "0 0")
+    write_file("m", "page 0.3 0.1\n{two_inks}\n{patches}")
+    expect run_command("m --dpi 254 --ink-limit 100 --out p.ppm")
+      == refusal(4, "over the ink limit: 3 pixels, up to 160.0%, first in patch clear")
+  })
+}
+
+test "only the top layer of a fold is added" with scenarios {
+  with_tool(() => {
+    curl = glaze("curl", "0", "0.1", "0 25")
+      .replace("curl-top", "curl-top 3 -1 3 -1")
+      .replace("curl-bottom", "curl-bottom 3 1 3 1")
+    write_file("m", "page 0.3 0.1\n{two_inks}\n" + tint("art", "-1", "1", "10 30") + curl)
+    expect run_command("m --dpi 254 --plate slate")
+      == CommandResult { stdout: "P6\n3 1\n255\nsssssssss" }
+  })
+}
+
+test "a patch that's named overprint is an ordinary one" with scenarios {
+  with_tool(() => {
+    patches = tint("art", "-1", "1", "0 60") + tint("overprint", "0.1", "2", "0 55")
+    write_file("m", "page 0.2 0.1\n{two_inks}\n{patches}")
+    expect run_command("m --dpi 254 --plate slate")
+      == CommandResult { stdout: "P6\n2 1\n255\nfffsss" }
+  })
+}
+
+test "the word without inks, or another in its place, is a mistake in the mesh" with scenarios {
+  with_tool(() => {
+    patches = tint("art", "-1", "1", "#406080") + glaze("shadow", "-2", "2", "#202020")
+    write_file("m", "page 0.1 0.1\n{patches}")
+    expect run_command("m --dpi 254") == refusal(1, "m:11: `overprint` needs a file with inks")
+
+    shadow = glaze("shadow", "-1", "1", "0 50").replace("overprint", "multiply")
+    write_file("m", "page 0.1 0.1\n{two_inks}\n{shadow}")
+    expect run_command("m --dpi 254") == refusal(1, "m:4: expected `patch NAME`")
+  })
+}

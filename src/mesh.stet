@@ -28,7 +28,7 @@ pub fn Edge.reversed(self) -> Edge {
 // A corner of a patch, and the edge that leads from it to the next corner.
 pub data Side { corner: Corner, edge_name: Text, start_handle: Place, end_handle: Place }
 pub type SideIndex = Int where 0 <= it < 4
-pub data Patch { name: Text, sides: [Side; 4] }
+pub data Patch { name: Text, sides: [Side; 4], overprints: Bool = false }
 
 pub fn per_side<T, E>(make: fn(SideIndex) -> T fails E) -> [T; 4] {
   [make(0), make(1), make(2), make(3)]

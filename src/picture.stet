@@ -1,6 +1,6 @@
 // Renders a page as a PPM, a few bands at a time, so that memory doesn't grow with its height.
 import parallel
-import ./band { Band }
+import ./band { Band, Coat }
 import ./ink { Palette }
 import ./mesh { Color, Mesh, Nanometers, Patch }
 import ./pieces { Piece, Receiver, Splitter }
@@ -29,6 +29,7 @@ pub type Picture {
   paper: Color,
   patches: List<Splitter>,
   press: Press?,  // This is none for a file without inks.
+  has_overprints: Bool,
 }
 
 pub fn Picture.new(artwork: Artwork, dpi: Dpi, max_depth: Depth) -> Picture {
@@ -49,12 +50,13 @@ pub fn Picture.new(artwork: Artwork, dpi: Dpi, max_depth: Depth) -> Picture {
   pixels_per_nanometer = F64(dpi) / F64(nanometers_per_inch)
   settings = Settings { pixels_per_nanometer, max_depth, palette: press?.palette }
   patches = splitters_for(artwork.mesh, settings)
-  Picture { width, height, paper: artwork.page.paper, patches, press }
+  has_overprints = artwork.mesh.patches.any(patch => patch.overprints)
+  Picture { width, height, paper: artwork.page.paper, patches, press, has_overprints }
 }
 
 fn press_for(artwork: Artwork) -> Press? {
   if artwork.inks.is_empty() { return none }
-  layers = artwork.mesh.patches.map(patch => patch.mixes())
+  layers = band.layers_of(artwork.mesh.patches)
   Press { paper: artwork.page.paper, palette: Palette(artwork.inks), layers }
 }
 
@@ -137,23 +139,27 @@ fn Picture.render_rows(self, top: Size, bottom: Size, view: View = View {}) -> R
 }
 
 // Also returns the patches that are coarse there. It's given no view, so that every view of a pixel
-// comes from one spot of one patch.
+// comes from the same spots of the same patches.
 fn Picture.paint_rows(self, top: Size, bottom: Size) -> (Band, List<Int>) {
   var band = Band(@width, top, bottom, @paper), coarse_patches = List<Int>()
+  var coat: Coat? = if @has_overprints { Coat(band) } else { none }
   window = band.window
   for index, patch in @patches {
-    var painter = Painter { band, layer: index }
+    var painter = Painter { band, coat, layer: index }
     patch.send_pieces(piece => window.is_near(piece), edit painter)
     if painter.saw_coarse_piece { coarse_patches.push(index) }
     band = take painter.band
+    coat = take painter.coat
+    if edit coat is some(own) and @press is some(press) { band.lay(edit own, press.layers) }
   }
 
   (band, coarse_patches)
 }
 
-// Paints one patch's pieces on a band.
+// Paints one patch's pieces on a band, or on the coat if there is one.
 type Painter {
   band: Band,
+  coat: Coat?,
   layer: Size,
   saw_coarse_piece: Bool = false,
   pieces: ProofOnly<List<Piece>> = proof_only([]),
@@ -163,7 +169,7 @@ Painter is Receiver {
   spec fn received(self) -> [Piece] { @pieces }
 
   fn receive(edit self, piece: Piece) {
-    @band.paint(piece, @layer)
+    if edit @coat is some(coat) { coat.paint(piece, @layer) } else { @band.paint(piece, @layer) }
     if not piece.is_fine() { @saw_coarse_piece = true }
     @pieces = proof_only(@pieces + [piece])
   }

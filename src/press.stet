@@ -1,7 +1,7 @@
 // Turns a painted band into the proof or a plate, and marks the pixels that have too much ink. The
 // band was painted without knowing what would be asked for, so all of these are in register.
-import ./band { Band, Source }
-import ./ink { Coverage, InkIndex, Limit, Mix, Palette, Total }
+import ./band { Band, Layer }
+import ./ink { Coverage, InkIndex, Limit, Palette, Total }
 import ./mesh { Color }
 
 const mark: [u8; 3] = [0, 255, 0]
@@ -25,13 +25,19 @@ pub fn Excess.plus(self, other: Excess?) -> Excess {
   }
 }
 
-// `layers` has the mixes at each patch's corners.
-pub data Press { paper: Color, palette: Palette, layers: List<[Mix; 4]> }
+pub data Press { paper: Color, palette: Palette, layers: List<Layer> }
 
-// A pixel's percentages. Only the patch that shows there has a say in them.
-fn Press.coverage(self, source: Source?) -> Coverage {
-  shown = source else return [0; ink.max_inks]
-  ink.blend(@layers[shown.layer], ink.Spot.nearest(shown.uv))
+// A pixel's percentages, and the position of the last patch that lies on it.
+fn Press.inks(self, band: Band, at: Size) -> (Coverage, Size?) {
+  source = band.source(at)
+  base = if source is some(shown) {
+    ink.blend(@layers[shown.layer].corners, ink.Spot.nearest(shown.uv))
+  } else {
+    ink.bare
+  }
+
+  added = band.added(at) else return (base, source?.layer)
+  (ink.overprint(base, added.inks), added.last_layer)
 }
 
 fn Press.color(self, coverage: Coverage, plate: InkIndex?) -> [u8; 3] {
@@ -50,14 +56,12 @@ pub fn Press.print(self, band: Band, view: View) -> (List<u8>, Excess?) {
     invariant @is_printed(bytes, band, view, at)
     invariant @sums_up(excess, band, view, at)
 
-    source = band.source(at)
-    coverage = @coverage(source)
+    (coverage, owner) = @inks(band, at)
     prove coverage == @coverage_at(band, at)
-    prove (source is not none and view.marks(coverage)) == @is_marked(band, view, at)
-    if source is some(shown) and view.marks(coverage) {
+    prove (owner is not none and view.marks(coverage)) == @is_marked(band, view, at)
+    if owner is some(layer) and view.marks(coverage) {
       bytes.extend(mark)
-      excess =
-        Excess { pixels: 1, highest: ink.total(coverage), first_layer: shown.layer }.plus(excess)
+      excess = Excess { pixels: 1, highest: ink.total(coverage), first_layer: layer }.plus(excess)
     } else {
       bytes.extend(@color(coverage, view.plate))
     }
@@ -68,11 +72,20 @@ pub fn Press.print(self, band: Band, view: View) -> (List<u8>, Excess?) {
 
 // The rest is for claims. A pixel's percentages don't depend on the view.
 spec fn Press.coverage_at(self, band: Band, at: Size) -> Coverage {
-  if band.source(at) is some(shown) and @layers.get(shown.layer) is some(corners) {
-    return ink.blend(corners, ink.Spot.nearest(shown.uv))
+  added = band.added(at) else return @base_at(band, at)
+  ink.overprint(@base_at(band, at), added.inks)
+}
+
+spec fn Press.base_at(self, band: Band, at: Size) -> Coverage {
+  if band.source(at) is some(shown) and @layers.get(shown.layer) is some(layer) {
+    return ink.blend(layer.corners, ink.Spot.nearest(shown.uv))
   }
 
   [0; ink.max_inks]
+}
+
+spec fn last_layer_at(band: Band, at: Size) -> Size? {
+  band.added(at)?.last_layer else band.source(at)?.layer
 }
 
 spec fn Press.is_marked(self, band: Band, view: View, at: Size) -> Bool {
@@ -103,15 +116,15 @@ spec fn Press.sums_up(self, excess: Excess?, band: Band, view: View, count: Size
     and (every at in 0..count {
       if @is_marked(band, view, at) {
         @coverage_at(band, at).sum() <= found.highest
-          and band.source(at) is some(shown)
-          and shown.layer >= found.first_layer
+          and last_layer_at(band, at) is some(layer)
+          and layer >= found.first_layer
       }
     })
     and (any at in 0..count {
       @is_marked(band, view, at) and @coverage_at(band, at).sum() == found.highest
     })
     and any at in 0..count {
-      @is_marked(band, view, at) and band.source(at)?.layer == found.first_layer
+      @is_marked(band, view, at) and last_layer_at(band, at) == found.first_layer
     }
 }
 

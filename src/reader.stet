@@ -120,14 +120,20 @@ fn parse_patch(block: [Line], inks: Inks) -> Patch {
     fail line.mistake("an `ink` line belongs between `page` and the first patch")
   }
 
-  ["patch", name] = block[0].words else fail block[0].mistake("expected `patch NAME`")
+  (name, overprints) = match block[0].words {
+    ["patch", name] => (name, false)
+    ["patch", name, "overprint"] => (name, true)
+    else => fail block[0].mistake("expected `patch NAME`")
+  }
+
+  if overprints and inks.is_empty() { fail block[0].mistake("`overprint` needs a file with inks") }
   if block.size < lines_per_patch or block[1..].any(line => line.words[0] == "patch") {
     fail block[0].mistake("patch {name} needs four corners, each followed by an edge")
   }
 
   corners = mesh.per_side(i => parse_corner(block[1 + 2 * i], inks))
   sides = mesh.per_side(i => parse_side(block[2 + 2 * i], corners[i], corners[(i + 1) % 4]))
-  Patch { name, sides }
+  Patch { name, sides, overprints }
 }
 
 fn parse_corner(line: Line, inks: Inks) -> Corner {

@@ -189,6 +189,25 @@ test "a shared edge's percentages have to agree, even if the mixes look alike" {
     == "22: patches west (line 9) and east share edge seam but disagree on the colors at its ends"
 }
 
+test "a patch overprints if that word follows its name" {
+  for (line, name, overprints) in [
+    ("patch east overprint // a shadow", "east", true),
+    ("patch east // overprint", "east", false),
+    ("patch overprint", "overprint", false),
+    ("patch overprint overprint", "overprint", true),
+  ] {
+    patches = parse(two_inks.replace("patch east", line)).mesh.patches
+    expect patches.map(patch => (copy patch.name, patch.overprints))
+      == [("west", false), (name, overprints)]
+  }
+}
+
+test "no other word may follow a patch's name, and that one needs inks" {
+  words = each("multiply", "Overprint", "overprint overprint", "overprint 50")
+  expect mistake_after("east", "east {words}", two_inks) == "14: expected `patch NAME`"
+  expect mistake_after("east", "east overprint") == "12: `overprint` needs a file with inks"
+}
+
 test "damaged inks are read or refused, and never panic" (position: u16, new_byte: u8?) {
   var input = copy two_inks.bytes
   index = Int(position) % input.size
