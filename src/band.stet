@@ -6,6 +6,7 @@
 // triangles.
 part overprint
 
+import graph { UnionFind }
 import shading { Rgb }
 import vectors { Vec2, Vec3 }
 import ./ink { Coverage, Mix, Spot }

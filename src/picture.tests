@@ -1,7 +1,7 @@
 import random
 import tasks
 import vectors { Vec2, vec2 }
-import ./ink { Hundredths, Ink, InkIndex, Inks }
+import ./ink { Hundredths, Ink, InkIndex, Inks, Mix }
 import ./mesh { Corner, Edge, Mesh, Patch, Place, Side }
 import ./model
 import ./reader { Page }
@@ -376,4 +376,69 @@ test "corners that total just the limit are never marked, and a hundredth more a
   painted = plate.count(level => level == 128) / 3
   marks = page.write_ppm(_ => {}, View { ink_limit: 150 }).excess?.pixels else 0
   expect painted > 500 and marks == more * painted
+}
+
+// Gives the patches one mix, and has those overprint that `overprints` picks by position.
+fn tinted(take patches: List<Patch>, mix: Mix, overprints: fn(Int) -> Bool) -> List<Patch> {
+  for index, edit patch in patches {
+    patch.overprints = overprints(index)
+    for edit own in patch.sides { own.corner = Corner { place: own.corner.place, mix } }
+  }
+
+  patches
+}
+
+// Each pixel's level on the first plate, or on the one that's given.
+fn plate_of(patches: List<Patch>, max_depth: Depth, inks: Inks, plate: InkIndex = 0) -> List<u8> {
+  bytes_of(picture_of(patches, max_depth, 0xffffff, inks), View { plate })
+    .chunks(3)
+    .map(rgb => rgb[0])
+}
+
+const black: Inks = [Ink { name: "black", color: 0 }]
+const fifth: Mix = [2000, 0, 0, 0, 0, 0, 0, 0]
+
+test "alone on the paper, a patch looks the same if it overprints, at any depth limit" {
+  set_time_limit(120s)
+  var rng = random.new(each(0..6))
+  inks = samples.random_inks(edit rng)
+  [patch] = samples.inked([samples.random_patch(edit rng)], inks.size, edit rng) else return
+  max_depth: Depth = each(0, 2, 4, 24)
+  expect bytes_of(picture_of([Patch { ..patch, overprints: true }], max_depth, 0xf0e6dc, inks))
+    == bytes_of(picture_of([patch], max_depth, 0xf0e6dc, inks))
+}
+
+// Two coarse patches side by side, whose left and right edges bulge. They share the one between
+// them.
+fn coarse_pair(first: Str, second: Str) -> List<Patch> {
+  text = """
+    page 40 40
+    ink black #000000
+    patch {first}
+    corner 10 10 20\nedge a\ncorner 20 10 20\nedge seam
+    corner 20 30 20\nedge b\ncorner 10 30 20\nedge c 0 25 0 15
+    patch {second}
+    corner 20 10 20\nedge d\ncorner 30 10 20\nedge e 40 15 40 25
+    corner 30 30 20\nedge f\ncorner 20 30 20\nedge seam
+    """
+  reader.parse(text).mesh.patches
+}
+
+test "a coarse patch's spread paint isn't added to a patch that's joined to it" {
+  joined = coarse_pair(each("west", "west overprint"), each("east", "east overprint"))
+  expect plate_of(joined, 0, black) == plate_of(coarse_pair("west", "east"), 0, black)
+}
+
+test "any other patch overprints spread paint, but its own isn't added to anything" {
+  coarse = coarse_pair("west", "east")
+  alone = plate_of(coarse, 0, black)
+  whole_page = [tile("page", -10, -10, 410, 410, 0)]
+  expect plate_of(coarse + tinted(whole_page, fifth, _ => true), 0, black)
+    == alone.map(level => level - 51)
+
+  // Its triangles are 39 pixels square.
+  over =
+    plate_of(tinted(whole_page, fifth, _ => false) + tinted(coarse, fifth, _ => true), 0, black)
+  expect over.all(level => level is 204 | 153)
+  expect over.count(level => level == 153) == 39 * 39 < alone.count(level => level == 204)
 }
