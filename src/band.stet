@@ -13,6 +13,7 @@ import ./ink { Coverage, Mix, Spot }
 import ./mesh { Color, Patch }
 import ./pieces { Piece }
 import ./quality
+import ./ring { Ring }
 import ./surface { Uv }
 
 // Covers rounding, in pixels.
@@ -49,8 +50,8 @@ fn Pixel.covers(self, below: Pixel) -> Bool {
 // The rows `top..bottom` of the picture.
 pub data Window { width: Size, top: Size, bottom: Size }
 
-// `added` has what overprints each pixel. It stays empty in a file where nothing does.
-pub type Band { pub readonly window: Window, pixels: List<Pixel>, added: List<Added?> = [] }
+// `stacks` has what overprints each pixel. It stays empty in a file where nothing does.
+pub type Band { pub readonly window: Window, pixels: List<Pixel>, stacks: List<Stack> = [] }
 
 // It starts unpainted.
 pub fn Band.new(width: Size, top: Size, bottom: Size, paper: Color) -> Band {
@@ -76,10 +77,13 @@ fn centers_between(low: F64, high: F64, first: Int, end: Int) -> (Int, Int) {
 }
 
 // Returns false only if neither the piece nor any part that it's split into could paint a pixel
-// here.
-pub fn Window.is_near(self, piece: Piece) -> Bool {
+// here, or come within `least_reach` of one.
+pub fn Window.is_near(self, piece: Piece, least_reach: F64 = 0) -> Bool {
   [a, b, c] = piece.corners
-  margin = 2 * reach_of(piece)  // A part lies within the piece's reach, and has its own.
+  reach = reach_of(piece)
+
+  // A part lies within the piece's reach, and has its own.
+  margin = reach + max(reach, least_reach)
   low = a.point.at.min(b.point.at).min(c.point.at)
   high = a.point.at.max(b.point.at).max(c.point.at)
   (left, right) = centers_between(low.x - margin, high.x + margin, 0, @width)
@@ -94,14 +98,17 @@ pub fn Band.paint(edit self, piece: Piece, layer: Size) {
   }
 
   window = @window
-  window.for_each_pixel(piece, layer, reach_of(piece), (at, painted) => {
-    edit pixel = @pixels[at]
+  window.for_each_pixel(piece, layer, reach_of(piece), (target, painted) => {
+    edit pixel = @pixels[target.at]
     if painted.covers(pixel) { pixel = painted }
   })
 }
 
+// A pixel's position in its band, its center, and how far that is from a piece.
+data Target { at: Size, center: Vec2<F64>, gap: F64 }
+
 // Visits the pixels whose centers are within `reach` of a piece, with what it would paint there.
-fn Window.for_each_pixel(self, piece: Piece, layer: Size, reach: F64, visit: fn(Size, Pixel)) {
+fn Window.for_each_pixel(self, piece: Piece, layer: Size, reach: F64, visit: fn(Target, Pixel)) {
   [a, b, c] = piece.corners
   triangle = Triangle { a: a.point.at, b: b.point.at, c: c.point.at }
   highest = min(min(a.point.at.y, b.point.at.y), c.point.at.y)
@@ -112,7 +119,8 @@ fn Window.for_each_pixel(self, piece: Piece, layer: Size, reach: F64, visit: fn(
     (from, to) = triangle.extent_between(y - reach, y + reach)
     (left, right) = centers_between(from - reach, to + reach, 0, @width)
     for column in left..right {
-      (shares, gap) = triangle.nearest(vectors.vec2(F64(column) + 0.5, y))
+      center = vectors.vec2(F64(column) + 0.5, y)
+      (shares, gap) = triangle.nearest(center)
       if gap > reach { continue }
       point = a.point * shares.x + b.point * shares.y + c.point * shares.z
       uv = a.uv * shares.x + b.uv * shares.y + c.uv * shares.z
@@ -124,7 +132,7 @@ fn Window.for_each_pixel(self, piece: Piece, layer: Size, reach: F64, visit: fn(
         height: height_at(uv),
       }
 
-      visit((row - @top) * @width + column, painted)
+      visit(Target { at: (row - @top) * @width + column, center, gap }, painted)
     }
   }
 }

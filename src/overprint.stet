@@ -23,54 +23,94 @@ pub fn layers_of(patches: [Patch]) -> List<Layer> {
   })
 }
 
+// What one patch has at a pixel. If it doesn't reach the pixel, but has some of its ring, `paint`
+// is from its nearest point.
+data Touch { paint: Pixel, reaches: Bool, points: Ring }
+
 // `touched` lists the pixels that aren't none, so that a small patch is little work.
-pub type Coat { window: Window, pixels: List<Pixel?>, touched: List<Size> = [] }
+pub type Coat { window: Window, touches: List<Touch?>, touched: List<Size> = [] }
 
 pub fn Coat.new(band: Band) -> Coat {
-  Coat { window: band.window, pixels: List<Pixel?>.filled(band.pixel_count(), none) }
+  Coat { window: band.window, touches: List<Touch?>.filled(band.pixel_count(), none) }
 }
 
 pub fn Coat.paint(edit self, piece: Piece, layer: Size) {
-  window = @window
-  window.for_each_pixel(piece, layer, reach_of(piece), (at, painted) => {
-    if @pixels[at] is some(below) {
-      if not painted.covers(below) { return }
+  [a, b, c] = piece.corners
+  (window, reach) = (@window, reach_of(piece))
+  window.for_each_pixel(piece, layer, max(reach, ring.radius), (target, paint) => {
+    center = target.center
+    points = ring.in_triangle(a.point.at - center, b.point.at - center, c.point.at - center)
+    touch = Touch { paint, reaches: target.gap <= reach, points }
+    if edit @touches[target.at] is some(earlier) {
+      earlier.merge(touch)
     } else {
-      @touched.push(at)
+      @touches[target.at] = touch
+      @touched.push(target.at)
     }
-
-    @pixels[at] = painted
   })
+}
+
+// It keeps the paint that a band would.
+fn Touch.merge(edit self, other: Touch) {
+  is_better = if other.reaches == @reaches { other.paint.covers(@paint) } else { other.reaches }
+  if is_better { (@paint, @reaches) = (other.paint, other.reaches) }
+  @points |= other.points
 }
 
 // The sum of the patches that overprint a pixel, and the position of the last of them.
 pub data Added { inks: Coverage, last_layer: Size }
 
-pub fn Band.added(self, at: Size) -> Added? { try @added.get(at) }
+// The pixel stands for `points`. Those are in every patch that lies on it, and in no overprinting
+// one that was left off.
+data Stack { added: Added? = none, points: Ring = ring.whole }
+
+pub fn Band.added(self, at: Size) -> Added? { (try @stacks.get(at)).added }
 
 // Leaves the coat empty, for the next patch.
 pub fn Band.lay(edit self, edit coat: Coat, layers: [Layer]) {
-  @added.grow_to(@pixels.size, none)
+  @stacks.grow_to(@pixels.size, Stack {})
   while coat.touched.pop() is some(at) {
-    paint = coat.pixels[at].take() else panic("a touched pixel has paint")
-    lay_pixel(edit @pixels[at], edit @added[at], paint, layers)
+    touch = coat.touches[at].take() else panic("a touched pixel has a touch")
+    @stacks[at].lay(edit @pixels[at], touch, layers)
   }
 }
 
-fn lay_pixel(edit base: Pixel, edit added: Added?, paint: Pixel, layers: [Layer]) {
+// `base` is the paint that's beneath all that's added.
+fn Stack.lay(edit self, edit base: Pixel, touch: Touch, layers: [Layer]) {
+  paint = touch.paint
   layer = layers[paint.layer]
   gives_way = base.gives_way_to(layer, layers)
-  if not paint.is_close() {
-    // Spread paint only goes where there's nothing nearer, and isn't added to anything.
-    may_replace = not layer.overprints or not base.is_painted() or gives_way
-    if added is none and may_replace and paint.covers(base) { base = paint }
-  } else if layer.overprints {
+  if layer.overprints and @accepts(base, touch, layers) {
     if gives_way { base.gap = F32.infinity() }
     own = ink.blend(layer.corners, Spot.nearest(paint.uv.to_f64()))
-    added = Added { inks: ink.overprint(added?.inks else ink.bare, own), last_layer: paint.layer }
-  } else {
-    (base, added) = (paint, none)
+    @added = Added { inks: ink.overprint(@added?.inks else ink.bare, own), last_layer: paint.layer }
+    @points = if @points == 0 { touch.points } else { @points & touch.points }
+  } else if layer.overprints and @points != ring.whole {
+    @points &= ~touch.points
+  } else if touch.is_close() {
+    (base, self) = (paint, Stack { points: touch.points })
+  } else if touch.reaches and @added is none and paint.covers(base) {
+    // Spread paint only goes where there's nothing nearer, and isn't added to anything.
+    if not layer.overprints or not base.is_painted() or gives_way { base = paint }
   }
+}
+
+fn Touch.is_close(self) -> Bool { @reaches and @paint.is_close() }
+
+// Whether an overprinting patch lies on the earlier ones here, and not just beside them.
+fn Stack.accepts(self, base: Pixel, touch: Touch, layers: [Layer]) -> Bool {
+  if @points == ring.whole { return touch.is_close() }
+
+  // The last patch was too thin to have a point, so only its edges' names can tell what it meets.
+  if @points == 0 {
+    is_joined = layers[@added?.last_layer else base.layer].group == layers[touch.paint.layer].group
+    return touch.is_close() and (touch.points == ring.whole or not is_joined)
+  }
+
+  // If this patch is left off for being beside them, its neighbor has to be added, even from a
+  // little further away. Otherwise there'd be a gap where one seam runs along another.
+  ring.has_middle(touch.points, @points)
+    or (touch.is_close() and ring.overlaps(touch.points, @points))
 }
 
 // What a coarse patch spreads past a shared edge isn't beneath its neighbor. Added to that, it

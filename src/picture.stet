@@ -7,6 +7,7 @@ import ./pieces { Piece, Receiver, Splitter }
 import ./press { Excess, Press, View }
 import ./quality { Depth, Settings }
 import ./reader { Artwork }
+import ./ring
 import ./seam
 
 // Up to here, the furthest point that a file can name is still placed to a millionth of a pixel.
@@ -144,9 +145,10 @@ fn Picture.paint_rows(self, top: Size, bottom: Size) -> (Band, List<Int>) {
   var band = Band(@width, top, bottom, @paper), coarse_patches = List<Int>()
   var coat: Coat? = if @has_overprints { Coat(band) } else { none }
   window = band.window
+  least_reach = if @has_overprints { ring.radius } else { 0 }
   for index, patch in @patches {
     var painter = Painter { band, coat, layer: index }
-    patch.send_pieces(piece => window.is_near(piece), edit painter)
+    patch.send_pieces(piece => window.is_near(piece, least_reach), edit painter)
     if painter.saw_coarse_piece { coarse_patches.push(index) }
     band = take painter.band
     coat = take painter.coat

@@ -442,3 +442,99 @@ test "any other patch overprints spread paint, but its own isn't added to anythi
   expect over.all(level => level is 204 | 153)
   expect over.count(level => level == 153) == 39 * 39 < alone.count(level => level == 204)
 }
+
+// Gives every side an edge of its own, so that the patches only touch.
+fn unjoined(take patches: List<Patch>) -> List<Patch> {
+  for edit patch in patches {
+    for edit own in patch.sides { own.edge_name = "{patch.name} {own.edge_name}" }
+  }
+
+  patches
+}
+
+fn relabeled(take patches: List<Patch>, label: Str) -> List<Patch> {
+  for edit patch in patches {
+    for edit own in patch.sides { own.edge_name = "{label} {own.edge_name}" }
+  }
+
+  patches
+}
+
+// Gives the second ink a steep blend from patch to patch, so that their edges are split
+// differently.
+fn streaked(take patches: List<Patch>, edit rng: random.Rng) -> List<Patch> {
+  for edit patch in patches {
+    for edit own in patch.sides { own.corner.mix[1] = u16(rng.below(10_001) >> rng.below(8)) }
+  }
+
+  patches
+}
+
+const black_and_clear: Inks = [black[0], Ink { name: "clear", color: 0xffffff }]
+
+test "a grid has no seams, whichever of its patches overprint, at any depth limit" {
+  set_time_limit(120s)
+  var rng = random.new(each(0..6))
+  grid = samples.random_grid(edit rng)
+  max_depth: Depth = each(0, 2, 24)
+  plain = plate_of(tinted(grid, fifth, _ => false), max_depth, black)
+  for chosen in [0b1111, 0b0110, 0b1001, rng.below(16)] {
+    patches = tinted(grid, fifth, index => ((chosen >> index) & 1) == 1)
+    expect plate_of(patches, max_depth, black) == plain
+  }
+}
+
+test "overprinting patches that touch without sharing edges have no seams either" {
+  set_time_limit(120s)
+  var rng = random.new(each(0..12))
+  grid = streaked(unjoined(tinted(samples.random_grid(edit rng), fifth, _ => true)), edit rng)
+  under = tinted([tile("page", -10, -10, 410, 410, 0)], fifth, _ => false)
+  plain = grid.map(patch => Patch { ..patch, overprints: false })
+  expect plate_of(under + grid, 24, black_and_clear)
+    == plate_of(plain, 24, black_and_clear).map(level => level - 51)
+}
+
+// Pixels at the outline may have any of the layers, so these grids bleed off the page.
+test "grids that overprint each other have no seams, even if those coincide" {
+  set_time_limit(120s)
+  var rng = random.new(each(0..8))
+  grids = List.filled_by(2, _ => samples.moved(samples.random_grid(edit rng), at => Place {
+    x: 2 * at.x - 20_000_000,
+    y: 2 * at.y - 20_000_000,
+  }))
+
+  // Each has its own second ink at each corner, so it's split in its own way.
+  [art, shadow, varnish] = List.filled_by(3, layer => {
+    var patches = relabeled(samples.inked(grids[rng.below(layer + 1) / 2], 2, edit rng), "{layer}")
+    for edit patch in patches {
+      patch.overprints = layer > 0
+      for edit own in patch.sides { own.corner.mix[0] = 2000 }
+    }
+
+    patches
+  }) else panic("there are three")
+
+  in_turns = List.filled_by(8, i => copy [shadow, varnish][i % 2][i / 2])
+  for patches in [art + shadow + varnish, art + in_turns] {
+    expect plate_of(patches, each(1, 24), black_and_clear).all(level => level == 102)
+  }
+}
+
+// At 254 dpi, these meet on the centers of pixels, or up to 0.15 pixels from them.
+test "tiles that meet on or beside centers are added once, and so is one that's collapsed" {
+  shift = 50_000 + each(0, 1, -4000, 9000, -10_000, 11_000, -15_000)
+  corners = [(-2, -2, 1, 1), (1, -2, 5, 1), (-2, 1, 1, 5), (1, 1, 5, 5)]
+  tiles = corners.map(((left, top, right, bottom)) => {
+    tile("{left} {top}", left, top, right, bottom, 0)
+  })
+
+  var row = [tile("line", 1, -2, 1, 5, 0), tile("a", -2, -2, 1, 5, 0), tile("b", 1, -2, 5, 5, 0)]
+  (row[1].sides[1].edge_name, row[2].sides[3].edge_name) = ("line 3", "line 1")
+  shapes = each(tiles, tiles.reversed(), row.reversed(), copy row[..])
+  once = samples.moved(shapes, at => Place { x: at.x + shift, y: at.y + shift })
+  twice =
+    tinted(once, fifth, _ => each(false, true)) + tinted(relabeled(once, "again"), fifth, _ => true)
+  page = Page { width: 300_000, height: 300_000, paper: 0xffffff }
+  picture = Picture(Artwork { page, inks: black, mesh: Mesh(twice) }, 254, 24)
+  expect picture.render_rows(0, 3).bytes == List.filled(27, u8(153))
+}
