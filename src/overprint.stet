@@ -61,8 +61,8 @@ fn Touch.merge(edit self, other: Touch) {
 pub data Added { inks: Coverage, last_layer: Size }
 
 // The pixel stands for `points`. Those are in every patch that lies on it, and in no overprinting
-// one that was left off.
-data Stack { added: Added? = none, points: Ring = ring.whole }
+// one that was left off. It's `at_border` if one of those that lie on it has only part of its ring.
+data Stack { added: Added? = none, points: Ring = ring.whole, at_border: Bool = false }
 
 pub fn Band.added(self, at: Size) -> Added? { (try @stacks.get(at)).added }
 
@@ -80,26 +80,38 @@ fn Stack.lay(edit self, edit base: Pixel, touch: Touch, layers: [Layer]) {
   paint = touch.paint
   layer = layers[paint.layer]
   gives_way = base.gives_way_to(layer, layers)
-  if layer.overprints and @accepts(base, touch, layers) {
+  if not layer.overprints and touch.is_close() {
+    (base, self) = (paint, Stack {})
+    @keep_to(touch.points)
+  } else if layer.overprints and @accepts(base, touch, layers) {
     if gives_way { base.gap = F32.infinity() }
     own = ink.blend(layer.corners, Spot.nearest(paint.uv.to_f64()))
     @added = Added { inks: ink.overprint(@added?.inks else ink.bare, own), last_layer: paint.layer }
-    @points = if @points == 0 { touch.points } else { @points & touch.points }
-  } else if layer.overprints and @points != ring.whole {
-    @points &= ~touch.points
-  } else if touch.is_close() {
-    (base, self) = (paint, Stack { points: touch.points })
-  } else if touch.reaches and @added is none and paint.covers(base) {
+    @keep_to(touch.points)
+  } else {
+    if layer.overprints { @points &= ~touch.points }
+
     // Spread paint only goes where there's nothing nearer, and isn't added to anything.
-    if not layer.overprints or not base.is_painted() or gives_way { base = paint }
+    is_spread = touch.reaches and not paint.is_close()
+    may_replace = not layer.overprints or not base.is_painted() or gives_way
+    if is_spread and may_replace and @added is none and paint.covers(base) { base = paint }
   }
+}
+
+fn Stack.keep_to(edit self, points: Ring) {
+  @points = if @points == 0 { points } else { @points & points }
+  if points != ring.whole { @at_border = true }
 }
 
 fn Touch.is_close(self) -> Bool { @reaches and @paint.is_close() }
 
 // Whether an overprinting patch lies on the earlier ones here, and not just beside them.
 fn Stack.accepts(self, base: Pixel, touch: Touch, layers: [Layer]) -> Bool {
-  if @points == ring.whole { return touch.is_close() }
+  // If it's only where an earlier one was left off, that one's neighbor would find no points left.
+  if not @at_border {
+    is_crowded_out = @points != 0 and touch.points != 0 and (touch.points & @points) == 0
+    return touch.is_close() and not (is_crowded_out and (base.is_painted() or @added is not none))
+  }
 
   // The last patch was too thin to have a point, so only its edges' names can tell what it meets.
   if @points == 0 {

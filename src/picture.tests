@@ -538,3 +538,19 @@ test "tiles that meet on or beside centers are added once, and so is one that's 
   picture = Picture(Artwork { page, inks: black, mesh: Mesh(twice) }, 254, 24)
   expect picture.render_rows(0, 3).bytes == List.filled(27, u8(153))
 }
+
+// Two layers of two tiles, whose seams are 0.105 and 0.1 pixels left of the center.
+test "two layers whose seams nearly coincide are each added once, in any order" {
+  layers = [(39_500, "shadow"), (40_000, "varnish")].flat_map(((seam, label)) => {
+    var pair = [tile("{label} a", -2, -2, 0, 3, 0), tile("{label} b", 0, -2, 2, 3, 0)]
+    pair[1].sides[3].edge_name = "{label} a 1"
+    samples.moved(copy pair[..], at => Place { x: at.x + seam, y: at.y })
+  })
+
+  var left = tinted(layers, fifth, _ => true)
+  var patches = tinted([tile("art", -2, -2, 3, 3, 0)], fifth, _ => false)
+  while not left.is_empty() { patches.push(left.remove(each(0..left.size))) }
+  page = Page { width: 100_000, height: 100_000, paper: 0xffffff }
+  picture = Picture(Artwork { page, inks: black, mesh: Mesh(patches) }, 254, 24)
+  expect picture.render_rows(0, 1).bytes == [102; 3]
+}
