@@ -267,3 +267,80 @@ test "close-ups show the right inks" {
 
   expect tally.bare > 50 and tally.painted > 500
 }
+
+// Lists the pixels of a square picture whose centers may be within the radius of an edge.
+fn pixels_along_edges(patches: [Patch], pixel_size: F64) -> Set<(Int, Int)> {
+  var pixels = Set<(Int, Int)>()
+  for patch in patches {
+    for step in 0..=200 {
+      t = F64(step) / 200
+      for (u, v) in [(t, 0.0), (t, 1.0), (0.0, t), (1.0, t)] {
+        at = model.position(patch, u, v) / pixel_size
+        if (at - at.map(x => x.floor() + 0.5)).length() > radius + 0.05 { continue }
+        pixels.add((at.x.floor().to_int_clamped(-1, 999), at.y.floor().to_int_clamped(-1, 999)))
+      }
+    }
+  }
+
+  pixels
+}
+
+// The least and the most of each ink that the patches leave, if each may be off by the radius. Also
+// returns how many of them were added to another. They mustn't fold, or have an edge nearby.
+fn sums_around(patches: [Patch], target: Vec2<F64>, distance: F64) -> ([(F64, F64); 8], Int) {
+  var sums = [(0.0, 0.0); 8], depth = 0
+  for patch in patches {
+    spot = model.spots_at(patch, target).first() else continue
+    around = List.filled_by(8, step => {
+      angle = F64(step) * tau / 8
+      beside = target + vec2(angle.cos(), angle.sin()) * distance
+      model.spot_at(patch, beside, spot) else panic("no edge is nearby")
+    })
+
+    for i, edit sum in sums {
+      own = around.map(near => model.percentage(patch, near.x, near.y, i)).sorted_by(it => it)
+      sum = (
+        model.percentage_after(patch, own[0], sum.0),
+        model.percentage_after(patch, own[7], sum.1),
+      )
+    }
+
+    depth = if patch.overprints { depth + 1 } else { 1 }
+  }
+
+  (sums, max(depth - 1, 0))
+}
+
+test "where grids overprint, each plate has their sum" {
+  set_time_limit(120s)
+  var rng = random.new(each(0..4)), patches = List<Patch>()
+  inks = samples.random_inks(edit rng)
+  for layer in 0..3 {
+    for patch in samples.inked(samples.random_grid(edit rng), inks.size, edit rng) {
+      patches.push(Patch { ..patch, overprints: rng.chance(0.8) })
+    }
+
+    for edit patch in patches[4 * layer..] {
+      for edit side in patch.sides { side.edge_name.add(" of {layer}") }
+    }
+  }
+
+  page = Page { width: 40_640_000, height: 40_640_000, paper: cream }
+  picture = Picture(Artwork { page, inks, mesh: Mesh(patches) }, 20, 40)
+  plates = List.filled_by(inks.size, i => bytes_of(picture, View { plate: InkIndex(i) }))
+  along_edges = pixels_along_edges(patches, 1.27)
+  var overprinted = 0
+  for at in 0..32 * 32 {
+    if along_edges.has((at % 32, at / 32)) { continue }
+    target = (vec2(F64(at % 32), F64(at / 32)) + 0.5) * 1.27
+    (sums, added) = sums_around(patches, target, radius * 1.27)
+    for i, plate in plates {
+      (least, most) = sums[i]
+      expect 2.55 * least - tolerance <= F64(255 - plate[3 * at]) <= 2.55 * most + tolerance
+    }
+
+    if added > 0 { overprinted += 1 }
+  }
+
+  expect overprinted > 150
+}

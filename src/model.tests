@@ -49,6 +49,11 @@ pub fn percentage(patch: Patch, u: F64, v: F64, ink_index: Int) -> F64 {
   sum
 }
 
+// What's left of an ink after a patch, which has `own` of it there.
+pub fn percentage_after(patch: Patch, own: F64, beneath: F64) -> F64 {
+  if patch.overprints { min(beneath + own, 100) } else { own }
+}
+
 // The proof's three levels, and then each plate's.
 pub fn ink_levels(patch: Patch, u: F64, v: F64, inks: [Ink], paper: Color) -> List<F64> {
   percentages = List.filled_by(inks.size, i => percentage(patch, u, v, i))

@@ -554,3 +554,62 @@ test "two layers whose seams nearly coincide are each added once, in any order" 
   picture = Picture(Artwork { page, inks: black, mesh: Mesh(patches) }, 254, 24)
   expect picture.render_rows(0, 1).bytes == [102; 3]
 }
+
+test "a tangled patch adds just what it shows by itself" {
+  set_time_limit(120s)
+  var rng = random.new(each(0..8))
+  [patch] = samples.inked([samples.random_patch(edit rng)], 1, edit rng) else panic("there's one")
+  under = tinted([tile("page", -10, -10, 410, 410, 0)], fifth, _ => false)
+  expect plate_of(under + [Patch { ..patch, overprints: true }], 24, black)
+    == plate_of([patch], 24, black).map(level => level.saturating_sub(51))
+}
+
+// At a low depth limit, spread paint gives way to a joined patch, so there none is joined.
+test "overprinting never takes ink away, or changes one that the patch has at 0" {
+  set_time_limit(120s)
+  var rng = random.new(each(0..4)), patches = List<Patch>()
+  max_depth: Depth = each(0, 3, 24)
+  for layer in 0..2 {
+    shapes = relabeled(samples.random_grid(edit rng) + [samples.random_patch(edit rng)], "{layer}")
+    patches.append(if max_depth < 24 { unjoined(shapes) } else { shapes })
+  }
+
+  patches = samples.inked(patches, 1, edit rng)
+  for edit patch in patches[..5] {
+    for edit own in patch.sides { own.corner.mix[1] = 10_000 - own.corner.mix[0] }
+  }
+
+  var before = List.filled(2, List.filled(side * side, u8(255)))
+  for count in 1..=patches.size {
+    patches[count - 1].overprints = rng.chance(0.7)
+    after = [0, 1].map(plate => plate_of(copy patches[..count], max_depth, black_and_clear, plate))
+    if patches[count - 1].overprints {
+      for plate, levels in after {
+        for at, level in levels { expect level <= before[plate][at] }
+      }
+
+      if count > 5 { expect after[1] == before[1] }
+    }
+
+    before = after
+  }
+}
+
+// A plate's level is 2.55 for each percent, so each of these alone would be white.
+test "sums aren't rounded, for a plate or for the ink limit" {
+  page =
+    inked_row(List.filled_by(10, i => Patch { ..inked_tile(-i, 1, 15, 1000), overprints: true }), 1)
+  expect page.render_rows(0, 1, View { plate: 0 }).bytes == [251; 3]
+  expect page.render_rows(0, 1, View { ink_limit: 101 }).excess
+    == Excess { pixels: 1, highest: 1015 * ink.one_percent / 10, first_layer: 9 }
+}
+
+test "with overprinting, the picture doesn't depend on where its bands begin" {
+  set_time_limit(120s)
+  var rng = random.new(each(0..4))
+  grid = samples.random_grid(edit rng)
+  shapes = grid + relabeled(grid, "again") + [samples.random_patch(edit rng)]
+  page = picture_of(tinted(shapes, fifth, index => index > 2), each(1, 24), 0xffffff, black)
+  by_row = List.filled_by(side, row => page.render_rows(row, row + 1).bytes)
+  expect by_row.flat_map(bytes => copy bytes) == page.render_rows(0, side).bytes
+}
