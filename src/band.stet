@@ -9,7 +9,7 @@ part overprint
 import graph { UnionFind }
 import shading { Rgb }
 import vectors { Vec2, Vec3 }
-import ./ink { Coverage, Mix, Spot }
+import ./ink { Coverage, InkIndex, Mix, Spot }
 import ./mesh { Color, Patch }
 import ./pieces { Piece }
 import ./quality

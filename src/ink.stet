@@ -72,6 +72,9 @@ pub spec fn bilinear(corners: [Mix; 4], spot: Spot, i: InkIndex) -> Int {
 
 // Each ink stops at 100%.
 pub fn overprint(beneath: Coverage, above: Coverage) -> Coverage {
+  claim never panics
+  claim every i in 0..max_inks { result[i] == min(beneath[i] + above[i], solid) }
+
   var sum = bare
   for i in 0..max_inks { sum[i] = min(beneath[i] + above[i], solid) }
 

@@ -68,15 +68,32 @@ pub fn Band.added(self, at: Size) -> Added? { (try @stacks.get(at)).added }
 
 // Leaves the coat empty, for the next patch.
 pub fn Band.lay(edit self, edit coat: Coat, layers: [Layer]) {
+  require coat.touches.size == @pixels.size
+  claim @has_laid(old self, old coat, coat, layers)
+  claim every at in (old coat).touched { coat.touches.get(at) is some(none) }
+
   @stacks.grow_to(@pixels.size, Stack {})
-  while coat.touched.pop() is some(at) {
+  for done, at in coat.touched {
+    invariant @stacks.size >= @pixels.size and @has_laid(old self, old coat, coat, layers)
+    invariant every own in coat.touched[..done] { coat.touches.get(own) is some(none) }
+
     touch = coat.touches[at].take() else panic("a touched pixel has a touch")
     @stacks[at].lay(edit @pixels[at], touch, layers)
   }
+
+  coat.touched.clear()
 }
 
 // `base` is the paint that's beneath all that's added.
 fn Stack.lay(edit self, edit base: Pixel, touch: Touch, layers: [Layer]) {
+  require touch.paint.is_painted()
+  claim is_laid(
+    Pile { base: old base, added: old @added },
+    touch,
+    Pile { base, added: @added },
+    layers,
+  )
+
   paint = touch.paint
   layer = layers[paint.layer]
   gives_way = base.gives_way_to(layer, layers)
@@ -129,4 +146,85 @@ fn Stack.accepts(self, base: Pixel, touch: Touch, layers: [Layer]) -> Bool {
 // would be a broad, dark seam. But elsewhere it stands for the true patch, and has to stay.
 fn Pixel.gives_way_to(self, layer: Layer, layers: [Layer]) -> Bool {
   @is_painted() and not @is_close() and layers[@layer].group == layer.group
+}
+
+// The rest is for claims. This is all that a pixel's percentages come from.
+pub data Pile { base: Pixel, added: Added? }
+
+spec fn Band.pile(self, at: Size) -> Pile {
+  require at < @pixels.size
+
+  Pile { base: @pixels[at], added: @added(at) }
+}
+
+pub spec fn Band.amount(self, at: Size, layers: [Layer], i: InkIndex) -> Int {
+  if at < @pixels.size { @pile(at).amount(layers, i) } else { 0 }
+}
+
+spec fn Pile.amount(self, layers: [Layer], i: InkIndex) -> Int {
+  beneath = if @base.gap < F32.infinity() { @base.amount(layers, i) } else { 0 }
+  if @added is some(added) { min(beneath + added.inks[i], ink.solid) } else { beneath }
+}
+
+spec fn Pixel.amount(self, layers: [Layer], i: InkIndex) -> Int {
+  layer = layers.get(@layer) else return 0
+  ink.blend(layer.corners, Spot.nearest(@uv.to_f64()))[i]
+}
+
+// Each touch that's gone from the coat was laid on its pixel, once, and no other pixel has changed.
+spec fn Band.has_laid(self, before: Band, coat: Coat, left: Coat, layers: [Layer]) -> Bool {
+  size = @pixels.size
+  before.pixels.size == size
+    and coat.touches.size == size
+    and left.touches.size == size
+    and every at in 0..size {
+      if coat.touches[at] is some(touch) and left.touches[at] is none {
+        is_laid(before.pile(at), touch, @pile(at), layers)
+      } else {
+        identical(@pile(at), before.pile(at)) and identical(left.touches[at], coat.touches[at])
+      }
+    }
+}
+
+// What laying a patch may do to a pixel. One that has the pixel's whole ring always counts.
+spec fn is_laid(before: Pile, touch: Touch, after: Pile, layers: [Layer]) -> Bool {
+  layer = layers.get(touch.paint.layer) else return false
+  is_close = touch.reaches and touch.paint.gap <= F32(fine_reach)
+  if not layer.overprints {
+    return if is_close { identical(after, Pile { base: touch.paint, added: none }) }
+  }
+
+  if before.has_spread_paint_of(layer.group, layers) { return true }
+  is_added = after.last_layer() == touch.paint.layer and every i in 0..ink.max_inks {
+    after.amount(layers, i)
+      == min(before.amount(layers, i) + touch.paint.amount(layers, i), ink.solid)
+  }
+
+  is_added or (identical(after, before) and not (is_close and touch.points == ring.whole))
+}
+
+spec fn Pile.last_layer(self) -> Size { @added?.last_layer else @base.layer }
+
+spec fn Pile.has_spread_paint_of(self, group: Size, layers: [Layer]) -> Bool {
+  F32(fine_reach) < @base.gap < F32.infinity() and layers.get(@base.layer)?.group == group
+}
+
+// Overprinting takes no ink away, and an ink that the patch has at 0 stays just as it was.
+pub proof fn overprinting_keeps_ink(
+  before: Pile,
+  touch: Touch,
+  after: Pile,
+  layers: [Layer],
+  i: InkIndex,
+) {
+  require touch.paint.layer < layers.size, is_laid(before, touch, after, layers)
+
+  spec layer = layers[touch.paint.layer]
+
+  require layer.overprints, not before.has_spread_paint_of(layer.group, layers)
+
+  claim before.amount(layers, i) <= after.amount(layers, i) <= ink.solid
+  claim if layer.corners.all(mix => mix[i] == 0) {
+    after.amount(layers, i) == before.amount(layers, i)
+  }
 }

@@ -29,6 +29,8 @@ pub data Press { paper: Color, palette: Palette, layers: List<Layer> }
 
 // A pixel's percentages, and the position of the last patch that lies on it.
 fn Press.inks(self, band: Band, at: Size) -> (Coverage, Size?) {
+  claim every i in 0..ink.max_inks { result.0[i] == band.amount(at, @layers, i) }
+
   source = band.source(at)
   base = if source is some(shown) {
     ink.blend(@layers[shown.layer].corners, ink.Spot.nearest(shown.uv))

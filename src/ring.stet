@@ -56,8 +56,12 @@ pub fn overlaps(patch: Ring, points: Ring) -> Bool { (patch & points).count_ones
 // Whether a patch has the point in the middle of the longest run of some points. Of patches that
 // fit together, just one does.
 pub fn has_middle(patch: Ring, points: Ring) -> Bool {
+  claim if patch == whole and points != 0 { result }
+
   var inner = points
   for _ in 0..point_count / 2 {
+    invariant points == 0 or inner != 0
+
     narrower = inner & inner.rotate_left(1) & inner.rotate_right(1)
     if narrower == 0 { break }
     inner = narrower
