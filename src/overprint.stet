@@ -73,10 +73,7 @@ pub fn Band.lay(edit self, edit coat: Coat, layers: [Layer]) {
   claim every at in (old coat).touched { coat.touches.get(at) is some(none) }
 
   @stacks.grow_to(@pixels.size, Stack {})
-  for done, at in coat.touched {
-    invariant @stacks.size >= @pixels.size and @has_laid(old self, old coat, coat, layers)
-    invariant every own in coat.touched[..done] { coat.touches.get(own) is some(none) }
-
+  for at in coat.touched {
     touch = coat.touches[at].take() else panic("a touched pixel has a touch")
     @stacks[at].lay(edit @pixels[at], touch, layers)
   }

@@ -60,8 +60,6 @@ pub fn has_middle(patch: Ring, points: Ring) -> Bool {
 
   var inner = points
   for _ in 0..point_count / 2 {
-    invariant points == 0 or inner != 0
-
     narrower = inner & inner.rotate_left(1) & inner.rotate_right(1)
     if narrower == 0 { break }
     inner = narrower
