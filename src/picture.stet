@@ -116,7 +116,10 @@ pub data Findings { coarse_patches: List<Int> = [], excess: Excess? = none }
 
 pub fn Picture.write_ppm<E>(self, add: fn([u8]) fails E, view: View = View {}) -> Findings {
   add("P6\n{@width} {@height}\n255\n")
-  band_rows = min(max_band_pixels / @width, max_band_rows)
+
+  // With overprinting, a pixel takes about four times the memory.
+  band_pixels = if @has_overprints { max(max_band_pixels / 4, @width) } else { max_band_pixels }
+  band_rows = min(band_pixels / @width, max_band_rows)
   tops = List.filled_by(@height.ceil_div(band_rows), index => index * band_rows)
   var coarse_patches = Set<Int>(), excess: Excess? = none
   for group in tops.chunks(bands_at_once) {

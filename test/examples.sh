@@ -7,6 +7,11 @@ examples="$(dirname "$0")/../examples"
 [ "$("$PROGRAM" "$examples/awkward.mesh" --dpi 300 | cksum)" = "1418636508 6278213" ]
 [ "$("$PROGRAM" "$examples/awkward.mesh" --dpi 150 --max-depth 3 | cksum)" = "3954446334 1570893" ]
 
+# These are from before it had overprinting.
+[ "$("$PROGRAM" "$examples/inks.mesh" --dpi 300 | cksum)" = "199823618 6502577" ]
+rough="--dpi 150 --max-depth 2 --plate cyan --ink-limit 280"
+[ "$("$PROGRAM" "$examples/inks.mesh" $rough 2>&1 | cksum)" = "1336256608 1625799" ]
+
 # Its heaviest corner totals 320.
 "$PROGRAM" "$examples/inks.mesh" --dpi 300 --ink-limit 320 > proof.ppm
 status=0
@@ -14,3 +19,9 @@ status=0
 [ $status -eq 4 ]
 grep -q '^coons: over the ink limit: [0-9]* pixels, up to 319\.[0-9]%, first in patch 0\.2$' err
 [ "$(wc -c < marked.ppm)" -eq "$(wc -c < proof.ppm)" ]
+
+# No patch of this one is over the limit by itself.
+status=0
+"$PROGRAM" "$examples/overprint.mesh" --dpi 300 --ink-limit 280 > marked.ppm 2> err || status=$?
+[ $status -eq 4 ]
+grep -q '^coons: over the ink limit: [0-9]* pixels, up to 302\.[0-9]%, first in patch shadow-west$' err

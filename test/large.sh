@@ -66,3 +66,26 @@ status=0
 "$PROGRAM" inked-grid.mesh --dpi 600 --ink-limit 449 --plate ink1 --out out.ppm 2> err || status=$?
 [ $status -eq 4 ]
 [ "$(cat err)" = "coons: over the ink limit: $((4677 * 4677)) pixels, up to 450.0%, first in patch 0.0" ]
+
+# The same three, each overprinted by a copy of itself that adds 20 to one ink. So a pixel that got it
+# twice would be over 470, and one that didn't get it wouldn't be over 469.
+for mesh in grid wide tall; do
+  cp inked-$mesh.mesh over-$mesh.mesh
+  awk '
+    $1 == "patch" { print $1, "over-" $2, "overprint" }
+    $1 == "corner" { print $1, $2, $3, "0 0 0 0 0 0 20 0" }
+    $1 == "edge" { $2 = "over-" $2; print }
+  ' $mesh.mesh >> over-$mesh.mesh
+done
+
+# Takes the mesh, the resolution, the number of pixels and the first patch.
+expect_added_once() {
+  status=0
+  "$PROGRAM" "$1" --dpi "$2" --max-depth 40 --ink-limit 469 --out out.ppm 2> err || status=$?
+  [ $status -eq 4 ]
+  [ "$(cat err)" = "coons: over the ink limit: $3 pixels, up to 470.0%, first in patch $4" ]
+}
+
+expect_added_once over-grid.mesh 600 $((4677 * 4677)) over-0.0
+expect_added_once over-wide.mesh 100000 10000000 over-far
+expect_added_once over-tall.mesh 100000 10000000 over-far
