@@ -21,7 +21,7 @@ None.
     black. A patch whose corners all total the ink limit or less is never marked. Where one patch
     overprints another, their sums decide these instead.
 11. Overprinting never takes ink away, and an ink that the patch has at 0 in all four corners stays
-    exactly as it was beneath.
+    exactly as it was beneath. Where this clashes with rule 2, for spread paint, rule 2 wins.
 
 ## Other rules
 - A file without inks is blended in linear light.
@@ -55,10 +55,14 @@ None.
 - An ink's name is one word, and capitals matter.
 - The number of marked pixels is written without commas, and that line follows any warning. It isn't
   printed if the picture couldn't be written.
-- Patches that only meet aren't added to each other, whatever their edges are named (rule 2). A pixel
-  within a fifth of a pixel of where they meet gets just one of them, and an overprinting patch leaves
-  it to the earlier one (rule 11). An overlap of less than that may count as meeting.
-- An overprinting patch adds to the spread paint beneath it, but its own isn't added to other patches.
+- Patches that only meet aren't added to each other, whatever their edges are named (rule 2). A
+  pixel within a fifth of a pixel of where they meet gets just one of them, and an overprinting
+  patch leaves it to the earlier one (rule 11). An overlap of less than that may count as meeting.
+- A lone pixel may get an overprinting layer twice, or not at all, where the borders of several
+  patches crowd within a fifth of a pixel. That happens where curved edges with different names meet
+  and another layer's edge crosses them, or among patches that are themselves that thin.
+- An overprinting patch adds to the spread paint beneath it, but its own isn't added to other
+  patches.
 - Spread paint isn't beneath the patches that are joined to its own by shared edges, directly or
   through others. They push it aside even if they overprint, or it would show as a seam (rule 2).
 - An overprinting patch lies on a pixel, for the ink limit's report, even if it adds nothing there.
