@@ -35,9 +35,18 @@ pub fn Coat.new(band: Band) -> Coat {
 }
 
 pub fn Coat.paint(edit self, piece: Piece, layer: Size) {
+  claim @touches.size == (old @touches).size
+  claim every at, before in old @touches {
+    if before?.reaches == true { @touches[at]?.reaches == true }
+  }
+
   [a, b, c] = piece.corners
   (window, reach) = (@window, reach_of(piece))
   window.for_each_pixel(piece, layer, max(reach, ring.radius), (target, paint) => {
+    invariant @touches.size == (old @touches).size and every at, before in old @touches {
+      if before?.reaches == true { @touches[at]?.reaches == true }
+    }
+
     center = target.center
     points = ring.in_triangle(a.point.at - center, b.point.at - center, c.point.at - center)
     touch = Touch { paint, reaches: target.gap <= reach, points }
@@ -52,6 +61,8 @@ pub fn Coat.paint(edit self, piece: Piece, layer: Size) {
 
 // It keeps the paint that a band would.
 fn Touch.merge(edit self, other: Touch) {
+  claim @reaches == (old @reaches or other.reaches)
+
   is_better = if other.reaches == @reaches { other.paint.covers(@paint) } else { other.reaches }
   if is_better { (@paint, @reaches) = (other.paint, other.reaches) }
   @points |= other.points
@@ -186,6 +197,8 @@ spec fn Band.has_laid(self, before: Band, coat: Coat, left: Coat, layers: [Layer
 // What laying a patch may do to a pixel. One that has the pixel's whole ring always counts.
 spec fn is_laid(before: Pile, touch: Touch, after: Pile, layers: [Layer]) -> Bool {
   layer = layers.get(touch.paint.layer) else return false
+  if before.is_painted() and not after.is_painted() { return false }
+
   is_close = touch.reaches and touch.paint.gap <= F32(fine_reach)
   if not layer.overprints {
     return if is_close { identical(after, Pile { base: touch.paint, added: none }) }
@@ -200,6 +213,7 @@ spec fn is_laid(before: Pile, touch: Touch, after: Pile, layers: [Layer]) -> Boo
   is_added or (identical(after, before) and not (is_close and touch.points == ring.whole))
 }
 
+spec fn Pile.is_painted(self) -> Bool { @base.gap < F32.infinity() or @added is not none }
 spec fn Pile.last_layer(self) -> Size { @added?.last_layer else @base.layer }
 
 spec fn Pile.has_spread_paint_of(self, group: Size, layers: [Layer]) -> Bool {
