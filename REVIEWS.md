@@ -108,3 +108,81 @@ NOTES.md names the first four gaps. I tried each, and each could mislead an oper
   stopped part way.
 - Time, with and without overprinting: 7,200 patches, 50 full pages, a fan of 360, a collapsed patch
   and the widest picture. None took over 5 seconds.
+
+## 2027-01-07, a second look (e97fa65)
+
+The code hasn't changed since the review above, so its two bugs stand. I found one more.
+
+### Bug 3: a sum that's exactly the ink limit is marked in stripes, with no warning
+The cyan fades out from left to right, and an overprinting black fades in over the same rectangle.
+So the inks total exactly 300% everywhere.
+
+    page 60 40
+    ink cyan #00aeef
+    ink magenta #ec008c
+    ink yellow #fff200
+    ink black #231f20
+    patch art
+      corner 5 5 100 100 100 0
+      edge a1
+      corner 55 5 0 100 100 0
+      edge a2
+      corner 55 35 0 100 100 0
+      edge a3
+      corner 5 35 100 100 100 0
+      edge a4
+    patch shadow overprint
+      corner 55 35 0 0 0 100
+      edge s3
+      corner 5 35 0 0 0 0
+      edge s4
+      corner 5 5 0 0 0 0
+      edge s1
+      corner 55 5 0 0 0 100
+      edge s2
+
+Run it with `--dpi 300 --ink-limit 300`.
+
+- **Right answer:** no marks, and exit code 0. Only a total of more than the limit is marked, and the
+  ticket says that the sums decide. NOTES.md takes u and v to seven decimal places, and in exact
+  fractions that still gives 300 at every pixel here. README.md says that a patch may start at any
+  corner, and the program does exit with 0 if the same shadow is written starting from `5 5`.
+- **What it did:** it drew 38 green lines from the top of the artwork to the bottom, and exited with 4
+  and "over the ink limit: 13452 pixels, up to 300.0%, first in patch shadow". It also fails at 72,
+  150, 600 and 1200 dpi, and passes at 254.
+- **On a plate,** the same two rectangles, with one ink going from 50 to 0 and from 0 to 50, give
+  13,452 pixels of 127 among the 128s. NOTES.md says that 50% is 128.
+- The ticket applies the limit of 0.21 pixels to each patch by itself, which could be read as allowing
+  this. I count it because artwork that's built right up to the limit is refused, and only for the
+  order in which its corners are written.
+
+### For the owner to decide
+NOTES.md names the rules behind the first three, and I tried each.
+
+1. **At a low depth limit, the ink limit can fail artwork that's within it.** A curved 400% patch that
+   lay wholly off the page, 2 mm above it, marked 1,304 pixels at 300 dpi and depth 2, and exited
+   with 4. The ticket for inks says that what's off the page doesn't count. Two 40% patches 1 mm
+   apart, the second overprinting, had 1,257 pixels at 80%. There's only the depth warning.
+2. **A slip in an edge's name turns off the check on shared edges.** Two patches that are 0.2 mm apart
+   are rejected if both say `seam`. If one says `Seam`, the proof has a white line two pixels wide,
+   with no message.
+3. **Rounding each percentage can put a patch over the limit.** `66.665 66.665 66.67 100` totals 300
+   as it's written, but the whole patch is marked at `--ink-limit 300`, as "up to 300.0%".
+4. **A tall page with very many patches is slow.** At 600 dpi, 100,000 patches took 34 seconds on a
+   page of 100 by 4,000 mm, 14 on one of 4,000 by 100, and 10 on a square one of the same area.
+
+### What else I tried, and found right
+- 400 random files without overprinting, some of them damaged, against builds from before overprinting
+  and, if they had no inks, from before inks. Pictures, messages and exit codes were the same, and
+  large files were about as fast.
+- 120 folded patches on round coordinates, ordinary and overprinting, against a model of my own. All
+  1.7 million pixels had the top layer.
+- 14,400 overprinting seams with one to three other patches' borders beside them, all within a fifth
+  of a pixel of a center, in several orders. The layer was always added once.
+- 400 varnishes with the same curved outline as their artwork. None missed a pixel of it, and 7 pixels
+  in all had the varnish alone. Overprinting grids and strips, finer than a pixel, were added once.
+- 500 tangled, collapsed and very thin patches, up to a kilometer each way, on a small page. None
+  panicked or took a second. A square grid of 160,000 patches took 6 seconds.
+- Odd options and ink names, UTF-16 and Latin-1 files, a mesh on standard input or replaced during a
+  run, saving to a named pipe or a very long name, four runs saving to one file at once, and a closed
+  or full standard output or error.
