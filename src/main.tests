@@ -350,3 +350,24 @@ test "the word without inks, or another in its place, is a mistake in the mesh" 
     expect run_command("m --dpi 254") == refusal(1, "m:4: expected `patch NAME`")
   })
 }
+
+test "an overprinting patch may touch an ordinary one, but not share an edge" with scenarios {
+  with_tool(() => {
+    page = "page 0.4 0.1\nink black #000000\n"
+    beneath = tint("tint", "-3", "3", "20")
+    touching = tint("west", "-1", "0.2", "60") + tint("east", "0.2", "1", "60")
+    joined = touching.replace("west-right", "seam").replace("east-left", "seam")
+    for (patches, line) in [(beneath + joined, 16), (joined, 7)] {
+      message =
+        "m:{line + 13}: patches west (line {line}) and east share edge seam but only one overprints"
+      for name in ["west", "east"] {
+        write_file("m", page + patches.replace("patch {name}", "patch {name} overprint"))
+        expect run_command("m --dpi 254 --plate black") == refusal(1, message)
+      }
+    }
+
+    write_file("m", page + beneath + touching.replace("patch west", "patch west overprint"))
+    expect run_command("m --dpi 254 --plate black")
+      == CommandResult { stdout: "P6\n4 1\n255\n333333ffffff" }
+  })
+}
