@@ -1,5 +1,5 @@
 // The artwork as the designer saved it. Its numbers are whole, so that "the same edge" is exact.
-import ./ink { Mix, Spot, Step, no_ink, steps }
+import ./ink { Coverage, Mix, Spot, Step, no_ink, steps }
 
 // A kilometer each way. Within that, floats place a point to far less than a pixel.
 pub type Nanometers = Int where -1_000_000_000_000 <= it <= 1_000_000_000_000
@@ -133,7 +133,8 @@ pub proof fn shared_edges_meet(mesh: Mesh, p: Size, i: SideIndex, q: Size, j: Si
       == (b_end, b.end_handle, b.start_handle, b.corner)
 }
 
-// Two patches have the very same percentages all along an edge that they share.
+// Two patches have the very same percentages all along an edge that they share, and leave the same
+// there, whatever lies beneath them.
 pub proof fn shared_edges_match_in_ink(
   mesh: Mesh,
   p: Size,
@@ -149,10 +150,18 @@ pub proof fn shared_edges_match_in_ink(
   spec b = mesh.patches[q]
   spec other_t = if a.edge(i) == b.edge(j) { t } else { steps - t }
   claim ink.blend(a.mixes(), spot_along(i, t)) == ink.blend(b.mixes(), spot_along(j, other_t))
+  claim every beneath: Coverage {
+    a.leaves(beneath, spot_along(i, t)) == b.leaves(beneath, spot_along(j, other_t))
+  }
 
   only_ends_count(a.mixes(), i, t)
   only_ends_count(b.mixes(), j, other_t)
   shared_edges_meet(mesh, p, i, q, j)
+}
+
+spec fn Patch.leaves(self, beneath: Coverage, spot: Spot) -> Coverage {
+  own = ink.blend(@mixes(), spot)
+  if @overprints { ink.overprint(beneath, own) } else { own }
 }
 
 proof fn only_ends_count(corners: [Mix; 4], side: SideIndex, t: Step) {
