@@ -8,8 +8,8 @@ None.
 2. Where two patches meet, there's no gap and no jump in color.
 3. A shared edge is split at the same parameters from both sides, worked out from the edge alone.
 4. Subdivision never goes deeper than the limit, whatever shape a patch has.
-5. A file in which two patches disagree about an edge that they share is rejected, and the message
-   names both.
+5. A file in which two patches disagree about an edge that they share, or only one of them overprints,
+   is rejected, and the message names both.
 6. The proof shows the designer's colors in the designer's places, and bare paper elsewhere.
 7. The plates are in register. For one file, resolution and depth limit, each pixel has one set of
    percentages, and the proof, every plate and the ink limit all come from it.

@@ -326,7 +326,7 @@ test "where grids overprint, each plate has their sum" {
   }
 
   page = Page { width: 40_640_000, height: 40_640_000, paper: cream }
-  picture = Picture(Artwork { page, inks, mesh: Mesh(patches) }, 20, 40)
+  picture = Picture(Artwork { page, inks, mesh: Mesh(samples.parted(patches)) }, 20, 40)
   plates = List.filled_by(inks.size, i => bytes_of(picture, View { plate: InkIndex(i) }))
   along_edges = pixels_along_edges(patches, 1.27)
   var overprinted = 0

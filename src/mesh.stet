@@ -47,9 +47,19 @@ pub fn Patch.edge(self, index: SideIndex) -> Edge {
 pub fn Patch.mixes(self) -> [Mix; 4] { per_side(index => @sides[index].corner.mix) }
 
 pub table Difference | words: Str {
-  endpoints          | "its endpoints"
-  curve              | "its curve"
-  colors             | "the colors at its ends"
+  endpoints          | "disagree on its endpoints"
+  curve              | "disagree on its curve"
+  colors             | "disagree on the colors at its ends"
+  overprinting       | "only one overprints"
+}
+
+// Says why two sides can't share an edge, if they can't.
+fn mismatch(a: Patch, i: SideIndex, b: Patch, j: SideIndex) -> Difference? {
+  claim (result == :overprinting)
+    == (a.overprints != b.overprints and difference(a.edge(i), b.edge(j)) is none)
+
+  found = difference(a.edge(i), b.edge(j))
+  if found is none and a.overprints != b.overprints { :overprinting } else { found }
 }
 
 // Says how two accounts of an edge differ, if they do. Either may run in either direction.
@@ -84,10 +94,11 @@ spec fn path(edge: Edge) -> (Place, Place, Place, Place) {
 
 pub data SideRef { patch: Size, side: SideIndex }
 
-// Two sides that give one name to different edges.
+// Two sides that name one edge, but can't share it.
 pub data Conflict { first: SideRef, second: SideRef, difference: Difference }
 
-// Patches that agree on every edge that they share, in the order in which they're painted.
+// Patches in the order in which they're painted. Those that share an edge agree on it, and on
+// whether they overprint.
 pub type Mesh { pub readonly patches: List<Patch> }
   claim agree(@patches)
 
@@ -102,18 +113,18 @@ pub spec fn agree(patches: [Patch]) -> Bool {
 }
 
 spec fn clash(a: Patch, i: SideIndex, b: Patch, j: SideIndex) -> Bool {
+  is_same_edge = a.edge(i) == b.edge(j) or a.edge(i) == b.edge(j).reversed()
   a.sides[i].edge_name == b.sides[j].edge_name
-    and a.edge(i) != b.edge(j)
-    and a.edge(i) != b.edge(j).reversed()
+    and not (is_same_edge and a.overprints == b.overprints)
 }
 
-// Both sides exist, and give one name to edges that differ in the way that the conflict says.
+// Both sides exist, and name one edge, but differ in the way that the conflict says.
 pub spec fn is_real(conflict: Conflict, patches: [Patch]) -> Bool {
   (first, second) = (conflict.first, conflict.second)
   first.patch < patches.size
     and second.patch < patches.size
     and clash(patches[first.patch], first.side, patches[second.patch], second.side)
-    and difference(patches[first.patch].edge(first.side), patches[second.patch].edge(second.side))
+    and mismatch(patches[first.patch], first.side, patches[second.patch], second.side)
       == conflict.difference
 }
 
@@ -206,7 +217,7 @@ fn find_conflict(patches: [Patch]) -> Conflict? {
 
       second = SideRef { patch: index, side }
       first = first_uses.get_or_insert(patch.sides[side].edge_name, second)
-      if difference(patches[first.patch].edge(first.side), patch.edge(side)) is some(found) {
+      if mismatch(patches[first.patch], first.side, patch, side) is some(found) {
         return Conflict { first, second, difference: found }
       }
     }

@@ -23,6 +23,7 @@ test "a conflict says which sides differ, and how" {
     :endpoints => patches[1].sides[each(0, 3)].corner.place.y += 1
     :curve => patches[1].sides[3].end_handle.x += 1
     :colors => patches[1].sides[each(0, 3)].corner.color = 1
+    :overprinting => patches[each(0, 1)].overprints = true
   }
 
   first = SideRef { patch: 0, side: 1 }

@@ -425,7 +425,7 @@ fn coarse_pair(first: Str, second: Str) -> List<Patch> {
 }
 
 test "a coarse patch's spread paint isn't added to a patch that's joined to it" {
-  joined = coarse_pair(each("west", "west overprint"), each("east", "east overprint"))
+  joined = coarse_pair("west overprint", "east overprint")
   expect plate_of(joined, 0, black) == plate_of(coarse_pair("west", "east"), 0, black)
 }
 
@@ -472,15 +472,24 @@ fn streaked(take patches: List<Patch>, edit rng: random.Rng) -> List<Patch> {
 
 const black_and_clear: Inks = [black[0], Ink { name: "clear", color: 0xffffff }]
 
-test "a grid has no seams, whichever of its patches overprint, at any depth limit" {
+test "an overprinting grid has no seams, at any depth limit" {
   set_time_limit(120s)
   var rng = random.new(each(0..6))
   grid = samples.random_grid(edit rng)
   max_depth: Depth = each(0, 2, 24)
-  plain = plate_of(tinted(grid, fifth, _ => false), max_depth, black)
-  for chosen in [0b1111, 0b0110, 0b1001, rng.below(16)] {
+  expect plate_of(tinted(grid, fifth, _ => true), max_depth, black)
+    == plate_of(tinted(grid, fifth, _ => false), max_depth, black)
+}
+
+test "a grid in which only some patches overprint is rejected, and has no seams if they just touch" {
+  set_time_limit(120s)
+  var rng = random.new(each(0..6))
+  grid = samples.random_grid(edit rng)
+  plain = plate_of(tinted(grid, fifth, _ => false), 24, black)
+  for chosen in [0b0110, 0b1001, 1 + rng.below(14)] {
     patches = tinted(grid, fifth, index => ((chosen >> index) & 1) == 1)
-    expect plate_of(patches, max_depth, black) == plain
+    expect Mesh(patches) fails mesh.Conflict { difference: :overprinting, .. }
+    expect plate_of(samples.parted(patches), 24, black) == plain
   }
 }
 
@@ -532,8 +541,9 @@ test "tiles that meet on or beside centers are added once, and so is one that's 
   (row[1].sides[1].edge_name, row[2].sides[3].edge_name) = ("line 3", "line 1")
   shapes = each(tiles, tiles.reversed(), row.reversed(), copy row[..])
   once = samples.moved(shapes, at => Place { x: at.x + shift, y: at.y + shift })
-  twice =
-    tinted(once, fifth, _ => each(false, true)) + tinted(relabeled(once, "again"), fifth, _ => true)
+  all_alike: Bool? = if once.size == 3 { each(false, true) } else { none }
+  first = samples.parted(tinted(once, fifth, _ => all_alike else each(false, true)))
+  twice = first + tinted(relabeled(once, "again"), fifth, _ => true)
   page = Page { width: 300_000, height: 300_000, paper: 0xffffff }
   picture = Picture(Artwork { page, inks: black, mesh: Mesh(twice) }, 254, 24)
   expect picture.render_rows(0, 3).bytes == List.filled(27, u8(153))
@@ -582,7 +592,8 @@ test "overprinting never takes ink away, or changes one that the patch has at 0"
   var before = List.filled(2, List.filled(side * side, u8(255)))
   for count in 1..=patches.size {
     patches[count - 1].overprints = rng.chance(0.7)
-    after = [0, 1].map(plate => plate_of(copy patches[..count], max_depth, black_and_clear, plate))
+    so_far = samples.parted(copy patches[..count])
+    after = [0, 1].map(plate => plate_of(so_far, max_depth, black_and_clear, plate))
     if patches[count - 1].overprints {
       for plate, levels in after {
         for at, level in levels { expect level <= before[plate][at] }
@@ -609,7 +620,8 @@ test "with overprinting, the picture doesn't depend on where its bands begin" {
   var rng = random.new(each(0..4))
   grid = samples.random_grid(edit rng)
   shapes = grid + relabeled(grid, "again") + [samples.random_patch(edit rng)]
-  page = picture_of(tinted(shapes, fifth, index => index > 2), each(1, 24), 0xffffff, black)
+  patches = samples.parted(tinted(shapes, fifth, index => index > 2))
+  page = picture_of(patches, each(1, 24), 0xffffff, black)
   by_row = List.filled_by(side, row => page.render_rows(row, row + 1).bytes)
   expect by_row.flat_map(bytes => copy bytes) == page.render_rows(0, side).bytes
 }

@@ -76,7 +76,7 @@ fn explain(conflict: Conflict, blocks: [[Line]]) -> Mistake {
   (second_name, second) = find_side(conflict.second, blocks)
   second.mistake(
     "patches {first_name} (line {first.number}) and {second_name} share edge {second.words[1]} "
-      + "but disagree on {conflict.difference.words}"
+      + "but {conflict.difference.words}"
   )
 }
 

@@ -196,7 +196,8 @@ test "a patch overprints if that word follows its name" {
     ("patch overprint", "overprint", false),
     ("patch overprint overprint", "overprint", true),
   ] {
-    patches = parse(two_inks.replace("patch east", line)).mesh.patches
+    touching = two_inks.replace("edge seam\n  corner", "edge beside\n  corner")
+    patches = parse(touching.replace("patch east", line)).mesh.patches
     expect patches.map(patch => (copy patch.name, patch.overprints))
       == [("west", false), (name, overprints)]
   }

@@ -40,6 +40,16 @@ pub fn moved(take patches: List<Patch>, move: fn(Place) -> Place) -> List<Patch>
   patches
 }
 
+// Renames the overprinting patches' edges, so that they only touch the ordinary ones.
+pub fn parted(take patches: List<Patch>) -> List<Patch> {
+  for edit patch in patches {
+    if not patch.overprints { continue }
+    for edit side in patch.sides { side.edge_name.add(" overprinted") }
+  }
+
+  patches
+}
+
 // Somewhere in a square of 40 mm. Half are on a coarse grid, so that places often coincide.
 pub fn random_place(edit rng: Rng) -> Place {
   if rng.chance(0.5) { return place(20 * rng.below(3), 20 * rng.below(3)) }
