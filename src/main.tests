@@ -371,3 +371,61 @@ test "an overprinting patch may touch an ordinary one, but not share an edge" wi
       == CommandResult { stdout: "P6\n4 1\n255\n333333ffffff" }
   })
 }
+
+// Takes each corner with the edge after it, and starts from the one at `first`.
+fn patch_from(title: Str, first: Int, sides: [Str; 4]) -> Text {
+  "patch {title}\n" + List.filled_by(4, i => "corner {sides[(first + i) % 4]}\n").join("")
+}
+
+test "a sum that's exactly the ink limit isn't marked, whichever corner a patch starts from"
+    with scenarios {
+  with_tool(() => {
+    art = patch_from("art", 0, [
+      "5 5 100 100 100 0\nedge a1",
+      "55 5 0 100 100 0\nedge a2",
+      "55 35 0 100 100 0\nedge a3",
+      "5 35 100 100 100 0\nedge a4",
+    ])
+
+    shadow = patch_from("shadow overprint", each(0..4), [
+      "5 5 0 0 0 0\nedge s1",
+      "55 5 0 0 0 100\nedge s2",
+      "55 35 0 0 0 100\nedge s3",
+      "5 35 0 0 0 0\nedge s4",
+    ])
+
+    straight = "page 60 40\n{process_inks}\n{art}{shadow}"
+    curved = straight.replace("a1", "a1 15 -3 30 12").replace("s1", "s1 15 -3 30 12")
+    write_file("m", each(straight, curved))
+    expect run_command("m --dpi 300 --ink-limit 300 --out p.ppm") == CommandResult {}
+    expect run_command("m --dpi 30 --ink-limit 299 --out p.ppm").exit_code == 4
+  })
+}
+
+test "two blends that total 70% are 77 all over their plate" with scenarios {
+  with_tool(() => {
+    shadow = patch_from("shadow overprint", each(0..4), [
+      "0.7 1 70\nedge bottom",
+      "0 1 0\nedge left",
+      "0 -1 0\nedge top",
+      "0.7 -1 70\nedge right",
+    ])
+
+    art = strip("art", ("0", "70"), ("0.7", "0"))
+    write_file("m", "page 0.7 0.1\nink black #000000\n{art}{shadow}")
+    expect run_command("m --dpi 254 --plate black --ink-limit 70")
+      == CommandResult { stdout: "P6\n7 1\n255\n" + "M".repeat(21) }
+  })
+}
+
+test "flat tints that total a hundredth too much are marked, even if they share an edge"
+    with scenarios {
+  with_tool(() => {
+    folded = (glaze("front", "-1", "2", "30") + glaze("back", "0.1", "2", "30"))
+      .replace("front-right", "crease")
+      .replace("back-right", "crease")
+    write_file("m", "page 0.3 0.1\nink black #000000\n" + tint("tint", "-3", "3", "0.01") + folded)
+    expect run_command("m --dpi 254 --ink-limit 60 --out p.ppm")
+      == refusal(4, "over the ink limit: 2 pixels, up to 60.0%, first in patch back")
+  })
+}
