@@ -625,3 +625,74 @@ test "with overprinting, the picture doesn't depend on where its bands begin" {
   by_row = List.filled_by(side, row => page.render_rows(row, row + 1).bytes)
   expect by_row.flat_map(bytes => copy bytes) == page.render_rows(0, side).bytes
 }
+
+// Copies some shapes for each of several layers, which share out 70% of each of two inks at every
+// corner. The first layer has `more` hundredths of the second ink on top of that.
+fn even_layers(shapes: List<Patch>, count: Int, more: Int, edit rng: random.Rng) -> List<Patch> {
+  var shares = Map<(Place, Int), List<Int>>(), patches = List<Patch>()
+  for layer in 0..count {
+    for shape in relabeled(shapes, "{layer}") {
+      var patch = Patch { ..samples.restarted(shape, edit rng), overprints: layer > 0 }
+      for edit own in patch.sides {
+        own.corner = Corner { place: own.corner.place }
+        for i in 0..2 {
+          cuts = shares.get_or_insert((own.corner.place, i), random_cuts(count, edit rng))
+          own.corner.mix[i] = u16(cuts[layer + 1] - cuts[layer])
+        }
+
+        if layer == 0 { own.corner.mix[1] += u16(more) }
+      }
+
+      patches.push(patch)
+    }
+  }
+
+  patches
+}
+
+// Cuts 70% into parts, which are often all or none of it.
+fn random_cuts(parts: Int, edit rng: random.Rng) -> List<Int> {
+  cuts = List.filled_by(parts - 1, _ => [0, 7000, rng.below(7000), rng.below(7000)][rng.below(4)])
+  (cuts + [0, 7000]).sorted()
+}
+
+fn marks_in(patches: List<Patch>, ink_limit: ink.Limit) -> Int {
+  page = picture_of(patches, 24, 0xffffff, black_and_clear)
+  page.write_ppm(_ => {}, View { ink_limit }).excess?.pixels else 0
+}
+
+// 70% is halfway between two levels, so the least bit more shows on its plate.
+test "blends with one outline and an even sum are even, and are marked only if that's over" {
+  set_time_limit(120s)
+  var rng = random.new(each(0..10))
+  (grid, count) = (samples.random_grid(edit rng), 2 + rng.below(2))
+  patches = even_layers(grid, count, 0, edit rng)
+  plate = plate_of(patches, 24, black_and_clear)
+  expect plate.all(level => level is 77 | 255)
+  expect marks_in(patches, 140) == 0
+  expect marks_in(even_layers(grid, count, 1, edit rng), 140) == plate.count(level => level == 77)
+}
+
+// Tiles across the page, in any order. Their ink rises from 0, or falls from `first`.
+fn cut_ramp(first: Int, label: Str, edit rng: random.Rng) -> List<Patch> {
+  cuts = (List.filled_by(rng.below(12), _ => rng.below(400)) + [0, 400]).sorted()
+  var tiles = List.filled_by(cuts.size - 1, i => {
+    var patch = tile("{label} {i}", cuts[i], -10, cuts[i + 1], 410, 0)
+    patch.sides[3].edge_name = "{label} {i - 1} 1"
+    for edit own in patch.sides {
+      own.corner.mix[0] = u16((first - 15 * own.corner.place.x / 100_000).abs())
+    }
+
+    samples.restarted(patch, edit rng)
+  })
+
+  rng.shuffle(edit tiles)
+  tiles
+}
+
+test "blends with an even sum are even wherever each is cut into patches" {
+  set_time_limit(120s)
+  var rng = random.new(each(0..20))
+  shadow = cut_ramp(7000, "shadow", edit rng).map(patch => Patch { ..patch, overprints: true })
+  expect plate_of(cut_ramp(0, "art", edit rng) + shadow, 24, black).all(level => level == 77)
+}

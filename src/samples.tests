@@ -40,6 +40,23 @@ pub fn moved(take patches: List<Patch>, move: fn(Place) -> Place) -> List<Patch>
   patches
 }
 
+// The same patch, written from any of its corners, and either way around.
+pub fn restarted(patch: Patch, edit rng: Rng) -> Patch {
+  (first, is_reversed) = (rng.below(4), rng.chance(0.5))
+  sides = mesh.per_side(i => {
+    index = (first + if is_reversed { 4 - i } else { i }) % 4
+    edge = if is_reversed { patch.edge(index).reversed() } else { patch.edge(index) }
+    Side {
+      corner: edge.start,
+      edge_name: patch.sides[index].edge_name,
+      start_handle: edge.start_handle,
+      end_handle: edge.end_handle,
+    }
+  })
+
+  Patch { ..patch, sides }
+}
+
 // Renames the overprinting patches' edges, so that they only touch the ordinary ones.
 pub fn parted(take patches: List<Patch>) -> List<Patch> {
   for edit patch in patches {
