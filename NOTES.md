@@ -19,7 +19,8 @@ None.
    overprinting, likewise.
 10. Where a patch has an ink at 0 in all four corners, its plate is exactly white, and at 100 exactly
     black. A patch whose corners all total the ink limit or less is never marked. Where one patch
-    overprints another, their sums decide these instead.
+    overprints another, their sums decide these instead, and a sum that's exactly the limit isn't
+    marked, whichever corner each patch starts from.
 11. Overprinting never takes ink away, and an ink that the patch has at 0 in all four corners stays
     exactly as it was beneath. Where this clashes with rule 2, for spread paint, rule 2 wins.
 

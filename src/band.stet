@@ -14,6 +14,7 @@ import ./mesh { Color, Patch }
 import ./pieces { Piece }
 import ./quality
 import ./ring { Ring }
+import ./shape { Shape }
 import ./surface { Uv }
 
 // Covers rounding, in pixels.

@@ -70,6 +70,44 @@ pub spec fn bilinear(corners: [Mix; 4], spot: Spot, i: InkIndex) -> Int {
     + (steps - u) * v * corners[3][i]
 }
 
+// The least margin is more than rounding to a spot can add to a total, and the most is under a
+// level.
+pub const least_margin = one_percent / 1000
+pub const most_margin = one_percent / 4
+
+// A blend that's added to another is taken a little short, so that an even sum never comes out too
+// high. It stands for the parameters `uv`. If those are beside the patch, it's also lowered toward
+// what the patch would have if it went on that far.
+pub fn blend_short(corners: [Mix; 4], spot: Spot, uv: Vec2<F64>) -> Coverage {
+  claim never panics
+  claim every i in 0..max_inks { is_within_margin(result[i], corners, spot, i) }
+
+  is_beside = not (0 <= uv.x <= 1 and 0 <= uv.y <= 1)
+  var coverage = blend(corners, spot)
+  for i in 0..max_inks {
+    if is_flat(corners, i) { continue }
+    surplus = if is_beside { F64(coverage[i]) - blend_beside(corners, uv, i) } else { 0 }
+    margin = least_margin + surplus.to_int_clamped(0, most_margin - least_margin)
+    coverage[i] = max(coverage[i] - margin, 0)
+  }
+
+  coverage
+}
+
+fn is_flat(corners: [Mix; 4], i: InkIndex) -> Bool { corners.all(mix => mix[i] == corners[0][i]) }
+
+fn blend_beside(corners: [Mix; 4], uv: Vec2<F64>, i: InkIndex) -> F64 {
+  top = F64(corners[0][i]) * (1 - uv.x) + F64(corners[1][i]) * uv.x
+  bottom = F64(corners[3][i]) * (1 - uv.x) + F64(corners[2][i]) * uv.x
+  (top * (1 - uv.y) + bottom * uv.y) * F64(one_percent / 100)
+}
+
+// An amount is the blend at a spot, or up to a quarter of a percent less if the ink varies.
+pub spec fn is_within_margin(amount: Int, corners: [Mix; 4], spot: Spot, i: InkIndex) -> Bool {
+  short = bilinear(corners, spot, i) - amount
+  short == 0 or (0 < 4 * short <= one_percent and any mix in corners { mix[i] != corners[0][i] })
+}
+
 // Each ink stops at 100%.
 pub fn overprint(beneath: Coverage, above: Coverage) -> Coverage {
   claim never panics

@@ -5,10 +5,11 @@
 part of band
 
 // What it takes to lay a patch on the earlier ones, and to print it. Patches are in the same
-// `group` if they're joined by shared edges, directly or through others.
-pub data Layer { corners: [Mix; 4], overprints: Bool, group: Size }
+// `group` if they're joined by shared edges, directly or through others. A patch `is_blend` unless
+// it's a flat tint.
+pub data Layer { corners: [Mix; 4], is_blend: Bool, shape: Shape, overprints: Bool, group: Size }
 
-pub fn layers_of(patches: [Patch]) -> List<Layer> {
+pub fn layers_of(patches: [Patch], pixels_per_nanometer: F64) -> List<Layer> {
   var groups = UnionFind(), first_users = Map<Text, Size>()
   for index, patch in patches {
     for side in patch.sides {
@@ -16,16 +17,22 @@ pub fn layers_of(patches: [Patch]) -> List<Layer> {
     }
   }
 
-  List.filled_by(patches.size, index => Layer {
-    corners: patches[index].mixes(),
-    overprints: patches[index].overprints,
-    group: groups.find(index),
+  List.filled_by(patches.size, index => {
+    patch = patches[index]
+    corners = patch.mixes()
+    Layer {
+      corners,
+      is_blend: corners.any(mix => mix != corners[0]),
+      shape: Shape(patch, pixels_per_nanometer),
+      overprints: patch.overprints,
+      group: groups.find(index),
+    }
   })
 }
 
 // What one patch has at a pixel. If it doesn't reach the pixel, but has some of its ring, `paint`
 // is from its nearest point.
-data Touch { paint: Pixel, reaches: Bool, points: Ring }
+data Touch { center: Vec2<F64>, paint: Pixel, reaches: Bool, points: Ring }
 
 // `touched` lists the pixels that aren't none, so that a small patch is little work.
 pub type Coat { window: Window, touches: List<Touch?>, touched: List<Size> = [] }
@@ -49,7 +56,7 @@ pub fn Coat.paint(edit self, piece: Piece, layer: Size) {
 
     center = target.center
     points = ring.in_triangle(a.point.at - center, b.point.at - center, c.point.at - center)
-    touch = Touch { paint, reaches: target.gap <= reach, points }
+    touch = Touch { center, paint, reaches: target.gap <= reach, points }
     if edit @touches[target.at] is some(earlier) {
       earlier.merge(touch)
     } else {
@@ -73,7 +80,13 @@ pub data Added { inks: Coverage, last_layer: Size }
 
 // The pixel stands for `points`. Those are in every patch that lies on it, and in no overprinting
 // one that was left off. It's `at_border` if one of those that lie on it has only part of its ring.
-data Stack { added: Added? = none, points: Ring = ring.whole, at_border: Bool = false }
+// `place` is where the spot of the first blend among them truly is.
+data Stack {
+  added: Added? = none,
+  points: Ring = ring.whole,
+  at_border: Bool = false,
+  place: Vec2<F64>? = none,
+}
 
 pub fn Band.added(self, at: Size) -> Added? { (try @stacks.get(at)).added }
 
@@ -95,24 +108,19 @@ pub fn Band.lay(edit self, edit coat: Coat, layers: [Layer]) {
 // `base` is the paint that's beneath all that's added.
 fn Stack.lay(edit self, edit base: Pixel, touch: Touch, layers: [Layer]) {
   require touch.paint.is_painted()
-  claim is_laid(
-    Pile { base: old base, added: old @added },
-    touch,
-    Pile { base, added: @added },
-    layers,
-  )
+  claim is_laid(Pile { base: old base, stack: old self }, touch, Pile { base, stack: self }, layers)
 
   paint = touch.paint
   layer = layers[paint.layer]
   gives_way = base.gives_way_to(layer, layers)
   if not layer.overprints and touch.is_close() {
     (base, self) = (paint, Stack {})
-    @keep_to(touch.points)
+    @keep_to(touch, layer)
   } else if layer.overprints and @accepts(base, touch, layers) {
     if gives_way { base.gap = F32.infinity() }
-    own = ink.blend(layer.corners, Spot.nearest(paint.uv.to_f64()))
+    own = touch.inks(layer, @place)
     @added = Added { inks: ink.overprint(@added?.inks else ink.bare, own), last_layer: paint.layer }
-    @keep_to(touch.points)
+    @keep_to(touch, layer)
   } else {
     if layer.overprints { @points &= ~touch.points }
 
@@ -123,9 +131,42 @@ fn Stack.lay(edit self, edit base: Pixel, touch: Touch, layers: [Layer]) {
   }
 }
 
-fn Stack.keep_to(edit self, points: Ring) {
-  @points = if @points == 0 { points } else { @points & points }
-  if points != ring.whole { @at_border = true }
+fn Stack.keep_to(edit self, touch: Touch, layer: Layer) {
+  @points = if @points == 0 { touch.points } else { @points & touch.points }
+  if touch.points != ring.whole { @at_border = true }
+  if @place is none and layer.is_blend { @place = layer.shape.at(touch.paint.uv.to_f64()) }
+}
+
+// How far from a pixel's center its spot may truly be: a fine piece's reach, and its flatness.
+const most_drift = fine_reach + quality.flatness
+
+// What a patch adds. Each patch's spot is off in its own way, so two blends that make an even sum
+// would come out uneven. A later blend is therefore read at the very place of the first.
+fn Touch.inks(self, layer: Layer, place: Vec2<F64>?) -> Coverage {
+  claim never panics
+  claim terminates
+  claim if place is none or not layer.is_blend {
+    result == ink.blend(layer.corners, Spot.nearest(@paint.uv.to_f64()))
+  }
+
+  claim any spot: Spot {
+    every i in 0..ink.max_inks { ink.is_within_margin(result[i], layer.corners, spot, i) }
+  }
+
+  own = @paint.uv.to_f64()
+  if place is some(first) and layer.is_blend {
+    // They're only further apart if a piece is coarse, and then each keeps to its triangles.
+    is_near = (layer.shape.at(own) - first).length() <= 2 * most_drift
+    uv = (if is_near { layer.shape.find(first, own) } else { none }) else own
+    drift = (layer.shape.at(uv.map(t => t.clamp(0, 1))) - @center).length()
+    return ink.blend_short(
+      layer.corners,
+      Spot.nearest(if drift <= most_drift { uv } else { own }),
+      uv,
+    )
+  }
+
+  ink.blend(layer.corners, Spot.nearest(own))
 }
 
 fn Touch.is_close(self) -> Bool { @reaches and @paint.is_close() }
@@ -157,12 +198,12 @@ fn Pixel.gives_way_to(self, layer: Layer, layers: [Layer]) -> Bool {
 }
 
 // The rest is for claims. This is all that a pixel's percentages come from.
-pub data Pile { base: Pixel, added: Added? }
+pub data Pile { base: Pixel, stack: Stack }
 
 spec fn Band.pile(self, at: Size) -> Pile {
   require at < @pixels.size
 
-  Pile { base: @pixels[at], added: @added(at) }
+  Pile { base: @pixels[at], stack: @stacks.get(at) else Stack {} }
 }
 
 pub spec fn Band.amount(self, at: Size, layers: [Layer], i: InkIndex) -> Int {
@@ -171,7 +212,7 @@ pub spec fn Band.amount(self, at: Size, layers: [Layer], i: InkIndex) -> Int {
 
 spec fn Pile.amount(self, layers: [Layer], i: InkIndex) -> Int {
   beneath = if @base.gap < F32.infinity() { @base.amount(layers, i) } else { 0 }
-  if @added is some(added) { min(beneath + added.inks[i], ink.solid) } else { beneath }
+  if @stack.added is some(added) { min(beneath + added.inks[i], ink.solid) } else { beneath }
 }
 
 spec fn Pixel.amount(self, layers: [Layer], i: InkIndex) -> Int {
@@ -201,20 +242,29 @@ spec fn is_laid(before: Pile, touch: Touch, after: Pile, layers: [Layer]) -> Boo
 
   is_close = touch.reaches and touch.paint.gap <= F32(fine_reach)
   if not layer.overprints {
-    return if is_close { identical(after, Pile { base: touch.paint, added: none }) }
+    return if is_close { after.shows(touch.paint, none) }
   }
 
   if before.has_spread_paint_of(layer.group, layers) { return true }
+
+  // Spread paint is laid by itself, on the paper.
+  place = if after.stack.added is none { none } else { before.stack.place }
   is_added = after.last_layer() == touch.paint.layer and every i in 0..ink.max_inks {
     after.amount(layers, i)
-      == min(before.amount(layers, i) + touch.paint.amount(layers, i), ink.solid)
+      == min(before.amount(layers, i) + touch.inks(layer, place)[i], ink.solid)
   }
 
-  is_added or (identical(after, before) and not (is_close and touch.points == ring.whole))
+  is_added
+    or (after.shows(before.base, before.stack.added)
+      and not (is_close and touch.points == ring.whole))
 }
 
-spec fn Pile.is_painted(self) -> Bool { @base.gap < F32.infinity() or @added is not none }
-spec fn Pile.last_layer(self) -> Size { @added?.last_layer else @base.layer }
+spec fn Pile.shows(self, base: Pixel, added: Added?) -> Bool {
+  identical(@base, base) and @stack.added == added
+}
+
+spec fn Pile.is_painted(self) -> Bool { @base.gap < F32.infinity() or @stack.added is not none }
+spec fn Pile.last_layer(self) -> Size { @stack.added?.last_layer else @base.layer }
 
 spec fn Pile.has_spread_paint_of(self, group: Size, layers: [Layer]) -> Bool {
   F32(fine_reach) < @base.gap < F32.infinity() and layers.get(@base.layer)?.group == group

@@ -47,17 +47,17 @@ pub fn Picture.new(artwork: Artwork, dpi: Dpi, max_depth: Depth) -> Picture {
 
   width = Extent.of(size.width) else fail size
   height = Extent.of(size.height) else fail size
-  press = press_for(artwork)
   pixels_per_nanometer = F64(dpi) / F64(nanometers_per_inch)
+  press = press_for(artwork, pixels_per_nanometer)
   settings = Settings { pixels_per_nanometer, max_depth, palette: press?.palette }
   patches = splitters_for(artwork.mesh, settings)
   has_overprints = artwork.mesh.patches.any(patch => patch.overprints)
   Picture { width, height, paper: artwork.page.paper, patches, press, has_overprints }
 }
 
-fn press_for(artwork: Artwork) -> Press? {
+fn press_for(artwork: Artwork, pixels_per_nanometer: F64) -> Press? {
   if artwork.inks.is_empty() { return none }
-  layers = band.layers_of(artwork.mesh.patches)
+  layers = band.layers_of(artwork.mesh.patches, pixels_per_nanometer)
   Press { paper: artwork.page.paper, palette: Palette(artwork.inks), layers }
 }
 

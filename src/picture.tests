@@ -627,7 +627,8 @@ test "with overprinting, the picture doesn't depend on where its bands begin" {
 }
 
 // Copies some shapes for each of several layers, which share out 70% of each of two inks at every
-// corner. The first layer has `more` hundredths of the second ink on top of that.
+// corner. The first layer has `more` hundredths of the second ink on top of that, and a solid
+// third.
 fn even_layers(shapes: List<Patch>, count: Int, more: Int, edit rng: random.Rng) -> List<Patch> {
   var shares = Map<(Place, Int), List<Int>>(), patches = List<Patch>()
   for layer in 0..count {
@@ -640,7 +641,10 @@ fn even_layers(shapes: List<Patch>, count: Int, more: Int, edit rng: random.Rng)
           own.corner.mix[i] = u16(cuts[layer + 1] - cuts[layer])
         }
 
-        if layer == 0 { own.corner.mix[1] += u16(more) }
+        if layer == 0 {
+          own.corner.mix[1] += u16(more)
+          own.corner.mix[2] = 10_000
+        }
       }
 
       patches.push(patch)
@@ -656,21 +660,22 @@ fn random_cuts(parts: Int, edit rng: random.Rng) -> List<Int> {
   (cuts + [0, 7000]).sorted()
 }
 
-fn marks_in(patches: List<Patch>, ink_limit: ink.Limit) -> Int {
-  page = picture_of(patches, 24, 0xffffff, black_and_clear)
-  page.write_ppm(_ => {}, View { ink_limit }).excess?.pixels else 0
-}
-
-// 70% is halfway between two levels, so the least bit more shows on its plate.
+// 70% is halfway between two levels, so the least bit more shows on its plate. A center that's just
+// outside the outline may be reached by only the later layers, so the varnish tells which to judge.
 test "blends with one outline and an even sum are even, and are marked only if that's over" {
   set_time_limit(120s)
   var rng = random.new(each(0..10))
-  (grid, count) = (samples.random_grid(edit rng), 2 + rng.below(2))
-  patches = even_layers(grid, count, 0, edit rng)
-  plate = plate_of(patches, 24, black_and_clear)
-  expect plate.all(level => level is 77 | 255)
-  expect marks_in(patches, 140) == 0
-  expect marks_in(even_layers(grid, count, 1, edit rng), 140) == plate.count(level => level == 77)
+  more = each(0, 1)
+  patches = even_layers(samples.random_grid(edit rng), 2 + rng.below(2), more, edit rng)
+  inks: Inks = black_and_clear + [Ink { name: "varnish", color: 0xffffff }]
+  varnish = plate_of(patches, 24, inks, 2)
+  for at, level in plate_of(patches, 24, inks) {
+    expect level == 77 or (level > 77 and varnish[at] == 255)
+  }
+
+  excess =
+    picture_of(patches, 24, 0xffffff, inks).write_ppm(_ => {}, View { ink_limit: 240 }).excess
+  expect (excess?.pixels else 0) == more * varnish.count(level => level == 0)
 }
 
 // Tiles across the page, in any order. Their ink rises from 0, or falls from `first`.
