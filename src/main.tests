@@ -429,3 +429,30 @@ test "flat tints that total a hundredth too much are marked, even if they share 
       == refusal(4, "over the ink limit: 2 pixels, up to 60.0%, first in patch back")
   })
 }
+
+// Expects two flat patches of 40% to leave just that, and returns what's on standard error.
+fn expect_added_once(upper: [Str; 4], lower: [Str; 4], options: Str) -> Text {
+  patches = patch_from("upper overprint", 0, upper) + patch_from("lower overprint", 0, lower)
+  write_file("m", "page 60 40\nink black #000000\n{patches}")
+  result = run_command("m --dpi 300 {options} --ink-limit 40 --out p.ppm")
+  expect result.exit_code == 0
+  pixels = read_file_bytes("p.ppm")?.strip_prefix("P6\n709 472\n255\n") else panic("it's saved")
+  expect pixels.has(153) and pixels.all(level => level is 153 | 255)
+  result.stderr
+}
+
+test "the halves of a leaf aren't added to each other at its tips" with scenarios {
+  upper = [
+    "5 10 40\nedge top 20 25 40 19",
+    "55 10 40\nedge r1",
+    "55 10 40\nedge seam 40 20 20 26",
+    "5 10 40\nedge l1",
+  ]
+  lower = [
+    "5 10 40\nedge seam 20 26 40 20",
+    "55 10 40\nedge r2",
+    "55 10 40\nedge bottom 40 25 20 31",
+    "5 10 40\nedge l2",
+  ]
+  with_tool(() => expect expect_added_once(upper, lower, "") == "")
+}
