@@ -456,3 +456,21 @@ test "the halves of a leaf aren't added to each other at its tips" with scenario
   ]
   with_tool(() => expect expect_added_once(upper, lower, "") == "")
 }
+
+test "bands that share a curved edge aren't added to each other at a low depth limit"
+    with scenarios {
+  upper = [
+    "5 10 40\nedge top 27 28 46 10",
+    "55 10 40\nedge r1",
+    "55 14 40\nedge seam 50 11 13 35",
+    "5 14 40\nedge l1",
+  ]
+  lower = [
+    "5 14 40\nedge seam 13 35 50 11",
+    "55 14 40\nedge r2",
+    "55 18 40\nedge bottom 28 18 32 41",
+    "5 18 40\nedge l2",
+  ]
+  warning = "coons: warning: --max-depth 3 left 2 patches coarse, starting with upper\n"
+  with_tool(() => expect expect_added_once(upper, lower, "--max-depth 3") == warning)
+}
