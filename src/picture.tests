@@ -701,3 +701,40 @@ test "blends with an even sum are even wherever each is cut into patches" {
   shadow = cut_ramp(7000, "shadow", edit rng).map(patch => Patch { ..patch, overprints: true })
   expect plate_of(cut_ramp(0, "art", edit rng) + shadow, 24, black).all(level => level == 77)
 }
+
+// Strips of 20% are 204 by themselves, and 153 on a tint of as much.
+test "strips that share edges are added once, however thin they are, at any depth limit" {
+  set_time_limit(120s)
+  var rng = random.new(each(0..4))
+  under = tinted([tile("page", -10, -10, 410, 410, 0)], fifth, _ => false)
+  for round in 0..60 {
+    max_depth: Depth = [1, 2, 3, 24][round % 4]
+    scale = if max_depth == 24 { 1 << rng.below(8) } else { 1 }
+    widths = List.filled_by(2 + rng.below(3), _ => (1_000_000 + rng.below(2_000_000)) / scale)
+    strips = tinted(samples.random_strips(widths, rng.chance(0.5), edit rng), fifth, _ => true)
+    alone = plate_of(strips.map(patch => Patch { ..patch, overprints: false }), max_depth, black)
+    expect plate_of(strips, max_depth, black) == alone
+
+    // Spread paint isn't added to the tint.
+    for at, level in plate_of(under + strips, max_depth, black) {
+      expect level == alone[at] - 51 or (max_depth < 24 and level == 204)
+    }
+  }
+}
+
+// The other strip is a copy that shares only one of its edges, as if the mesh were folded there.
+test "strips that lie on each other are both added, even if they share an edge" {
+  set_time_limit(120s)
+  var rng = random.new(each(0..4))
+  for round in 0..20 {
+    max_depth: Depth = [1, 2, 3, 24][round % 4]
+    width = 3_000_000 >> rng.below(8)
+    strip = tinted(samples.random_strips([width], rng.chance(0.5), edit rng), fifth, _ => true)
+    var other = relabeled(strip, "other")
+    other[0].sides[0].edge_name = strip[0].sides[0].edge_name
+    under = tinted([tile("page", -10, -10, 410, 410, 0)], fifth, _ => false)
+    expect plate_of(under + strip + other, max_depth, black)
+      == plate_of(under + strip, max_depth, black)
+        .map(level => if level == 153 { 102 } else { level })
+  }
+}

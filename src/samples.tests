@@ -1,7 +1,9 @@
 // Shapes and helpers for the tests of several modules.
 import random { Rng }
+import vectors
 import ./ink { Hundredths, Ink, Inks, Mix }
 import ./mesh { Color, Corner, Edge, Patch, Place, Side }
+import ./model
 import ./pieces { Piece, Receiver, Splitter }
 import ./quality { Depth, Settings }
 
@@ -133,6 +135,54 @@ pub fn random_grid(edit rng: Rng) -> List<Patch> {
 
     Patch { name: "{first}", sides }
   })
+}
+
+// Curved strips across the square, one below another, which neither fold nor overlap. Each shares
+// an edge with the next, and is about as many nanometers wide as its entry in `widths`. If they
+// `taper`, they all come to a point at each end.
+pub fn random_strips(widths: [Int], taper: Bool, edit rng: Rng) -> List<Patch> {
+  var above = mesh.per_side(i => Place {
+    x: 2_000_000 + 12_000_000 * i,
+    y: 6_000_000 + rng.below(20_000_000),
+  })
+
+  var strips = List<Patch>()
+  while strips.size < widths.size {
+    (index, width) = (strips.size, widths[strips.size])
+    below = mesh.per_side(i => {
+      if i is 0 | 3 {
+        return Place { ..above[i], y: above[i].y + if taper { 0 } else { width } }
+      }
+
+      x = above[i].x + rng.between(-5 * width, 5 * width)
+      Place { x, y: above[i].y + rng.between(0, 2 * width) }
+    })
+
+    var strip = straight_patch("strip {index}", [above[0], above[3], below[3], below[0]], [0; 4])
+    strip.sides[0] = Side {
+      ..strip.sides[0],
+      edge_name: "strip {index - 1} 2",
+      start_handle: above[1],
+      end_handle: above[2],
+    }
+
+    (strip.sides[2].start_handle, strip.sides[2].end_handle) = (below[2], below[1])
+    if width > 0 and is_folded(strip) { continue }
+    strips.push(restarted(strip, edit rng))
+    above = below
+  }
+
+  rng.shuffle(edit strips)
+  strips
+}
+
+fn is_folded(patch: Patch) -> Bool {
+  for i in 0..=50 {
+    u = (F64(i) + 0.01) / 50.02
+    if [0.0, 0.5, 1.0].any(v => not model.is_face_up(patch, vectors.vec2(u, v))) { return true }
+  }
+
+  false
 }
 
 // Its corners, and the handles of any edge that isn't straight, are 0 or `far` millimeters from the
