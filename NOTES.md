@@ -5,7 +5,8 @@ None.
 
 ## Rules that must always hold
 1. Every pixel whose center lies inside the mesh is painted.
-2. Where two patches meet, there's no gap and no jump in color.
+2. Where two patches meet, there's no gap and no jump in color. Overprinting patches that only meet
+   along a shared edge are never added to each other, at any depth limit, and not even on one pixel.
 3. A shared edge is split at the same parameters from both sides, worked out from the edge alone.
 4. Subdivision never goes deeper than the limit, whatever shape a patch has.
 5. A file in which two patches disagree about an edge that they share, or only one of them overprints,
@@ -60,8 +61,8 @@ None.
   pixel within a fifth of a pixel of where they meet gets just one of them, and an overprinting
   patch leaves it to the earlier one (rule 11). An overlap of less than that may count as meeting.
 - A lone pixel may get an overprinting layer twice, or not at all, where the borders of several
-  patches crowd within a fifth of a pixel. That happens where curved edges with different names meet
-  and another layer's edge crosses them, or among patches that are themselves that thin.
+  patches crowd within a fifth of a pixel. That happens only along edges with different names, where
+  they're curved and another layer's edge crosses them, or among patches that are themselves that thin.
 - An overprinting patch adds to the spread paint beneath it, but its own isn't added to other
   patches.
 - Spread paint isn't beneath the patches that are joined to its own by shared edges, directly or

@@ -16,6 +16,7 @@ import ./quality
 import ./ring { Ring }
 import ./shape { Shape }
 import ./surface { Uv }
+import ./visits { Visit, Visits }
 
 // Covers rounding, in pixels.
 const spare_reach = 1.0 / 1024

@@ -5,8 +5,8 @@
 part of band
 
 // What it takes to lay a patch on the earlier ones, and to print it. Patches are in the same
-// `group` if they're joined by shared edges, directly or through others. A patch `is_blend` unless
-// it's a flat tint.
+// `group` if they're joined by shared edges, directly or through others, and it's the position of
+// the last of them. A patch `is_blend` unless it's a flat tint.
 pub data Layer { corners: [Mix; 4], is_blend: Bool, shape: Shape, overprints: Bool, group: Size }
 
 pub fn layers_of(patches: [Patch], pixels_per_nanometer: F64) -> List<Layer> {
@@ -17,6 +17,9 @@ pub fn layers_of(patches: [Patch], pixels_per_nanometer: F64) -> List<Layer> {
     }
   }
 
+  var last_members = List<Size>.filled(patches.size, 0)
+  for index in 0..patches.size { last_members[groups.find(index)] = index }
+
   List.filled_by(patches.size, index => {
     patch = patches[index]
     corners = patch.mixes()
@@ -25,7 +28,7 @@ pub fn layers_of(patches: [Patch], pixels_per_nanometer: F64) -> List<Layer> {
       is_blend: corners.any(mix => mix != corners[0]),
       shape: Shape(patch, pixels_per_nanometer),
       overprints: patch.overprints,
-      group: groups.find(index),
+      group: last_members[groups.find(index)],
     }
   })
 }
@@ -86,6 +89,7 @@ data Stack {
   points: Ring = ring.whole,
   at_border: Bool = false,
   place: Vec2<F64>? = none,
+  visits: Visits = Visits {},
 }
 
 pub fn Band.added(self, at: Size) -> Added? { (try @stacks.get(at)).added }
@@ -115,12 +119,12 @@ fn Stack.lay(edit self, edit base: Pixel, touch: Touch, layers: [Layer]) {
   gives_way = base.gives_way_to(layer, layers)
   if not layer.overprints and touch.is_close() {
     (base, self) = (paint, Stack {})
-    @keep_to(touch, layer)
+    @keep_to(touch, layers)
   } else if layer.overprints and @accepts(base, touch, layers) {
     if gives_way { base.gap = F32.infinity() }
     own = touch.inks(layer, @place)
     @added = Added { inks: ink.overprint(@added?.inks else ink.bare, own), last_layer: paint.layer }
-    @keep_to(touch, layer)
+    @keep_to(touch, layers)
   } else {
     if layer.overprints { @points &= ~touch.points }
 
@@ -131,7 +135,9 @@ fn Stack.lay(edit self, edit base: Pixel, touch: Touch, layers: [Layer]) {
   }
 }
 
-fn Stack.keep_to(edit self, touch: Touch, layer: Layer) {
+fn Stack.keep_to(edit self, touch: Touch, layers: [Layer]) {
+  layer = layers[touch.paint.layer]
+  @visits.note(touch.visit(), layers)
   @points = if @points == 0 { touch.points } else { @points & touch.points }
   if touch.points != ring.whole { @at_border = true }
   if @place is none and layer.is_blend { @place = layer.shape.at(touch.paint.uv.to_f64()) }
@@ -169,21 +175,24 @@ fn Touch.inks(self, layer: Layer, place: Vec2<F64>?) -> Coverage {
   ink.blend(layer.corners, Spot.nearest(own))
 }
 
+fn Touch.visit(self) -> Visit { Visit { layer: @paint.layer, uv: @paint.uv } }
 fn Touch.is_close(self) -> Bool { @reaches and @paint.is_close() }
 
 // Whether an overprinting patch lies on the earlier ones here, and not just beside them.
 fn Stack.accepts(self, base: Pixel, touch: Touch, layers: [Layer]) -> Bool {
+  @has_room(base, touch) and not @visits.rule_out(touch.visit(), layers)
+}
+
+// The same, as far as the ring can tell.
+fn Stack.has_room(self, base: Pixel, touch: Touch) -> Bool {
   // If it's only where an earlier one was left off, that one's neighbor would find no points left.
   if not @at_border {
     is_crowded_out = @points != 0 and touch.points != 0 and (touch.points & @points) == 0
     return touch.is_close() and not (is_crowded_out and (base.is_painted() or @added is not none))
   }
 
-  // The last patch was too thin to have a point, so only its edges' names can tell what it meets.
-  if @points == 0 {
-    is_joined = layers[@added?.last_layer else base.layer].group == layers[touch.paint.layer].group
-    return touch.is_close() and (touch.points == ring.whole or not is_joined)
-  }
+  // The last patch was too thin to have a point of its own.
+  if @points == 0 { return touch.is_close() }
 
   // If this patch is left off for being beside them, its neighbor has to be added, even from a
   // little further away. Otherwise there'd be a gap where one seam runs along another.
@@ -235,7 +244,8 @@ spec fn Band.has_laid(self, before: Band, coat: Coat, left: Coat, layers: [Layer
     }
 }
 
-// What laying a patch may do to a pixel. One that has the pixel's whole ring always counts.
+// What laying a patch may do to a pixel. One that has the pixel's whole ring always counts, unless
+// a patch that's joined to it is there already.
 spec fn is_laid(before: Pile, touch: Touch, after: Pile, layers: [Layer]) -> Bool {
   layer = layers.get(touch.paint.layer) else return false
   if before.is_painted() and not after.is_painted() { return false }
@@ -247,6 +257,10 @@ spec fn is_laid(before: Pile, touch: Touch, after: Pile, layers: [Layer]) -> Boo
 
   if before.has_spread_paint_of(layer.group, layers) { return true }
 
+  must_count = is_close
+    and touch.points == ring.whole
+    and not before.stack.visits.has_group(touch.paint.layer, layers)
+
   // Spread paint is laid by itself, on the paper.
   place = if after.stack.added is none { none } else { before.stack.place }
   is_added = after.last_layer() == touch.paint.layer and every i in 0..ink.max_inks {
@@ -254,9 +268,7 @@ spec fn is_laid(before: Pile, touch: Touch, after: Pile, layers: [Layer]) -> Boo
       == min(before.amount(layers, i) + touch.inks(layer, place)[i], ink.solid)
   }
 
-  is_added
-    or (after.shows(before.base, before.stack.added)
-      and not (is_close and touch.points == ring.whole))
+  is_added or (after.shows(before.base, before.stack.added) and not must_count)
 }
 
 spec fn Pile.shows(self, base: Pixel, added: Added?) -> Bool {

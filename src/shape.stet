@@ -71,3 +71,42 @@ pub fn Shape.find(self, place: Vec2<F64>, start: Uv) -> Uv? {
   // Where the patch is very thin, rounding errors keep the steps from settling.
   if (place - @at(uv)).length() < @nanometer / 10 { uv } else { none }
 }
+
+// The part of a patch that's around one spot.
+pub data Part { shape: read Shape, uv: Uv }
+
+// Returns true only if it finds a place that's in both patches, and not just on a border.
+pub fn Part.overlaps(self, other: Part, tries: Int = 3) -> Bool {
+  if tries == 0 { return false }
+
+  inner = @inward()
+  found = other.under(inner) else return other.overlaps(self, tries - 1)
+
+  // A patch with no width has only its border, which may be a little off from the one it touches.
+  least_depth = if inner.depth() > @shape.rounding() { @shape.rounding() } else { 0.01 }
+
+  // Where two borders cross, a place in both is found by stepping into each in turn.
+  found.depth() > least_depth or found.overlaps(self, tries - 1)
+}
+
+// Lengths are rounded as they're read, so two accounts of one straight edge may be this far apart.
+fn Shape.rounding(self) -> F64 { 2 * @nanometer }
+
+// Finds the place of the other part's spot, which may be beside this patch.
+fn Part.under(self, other: Part) -> Part? {
+  Part { shape: @shape, uv: try @shape.find(other.shape.at(other.uv), @uv) }
+}
+
+// Steps in from the border, by about a tenth of a pixel, or by a quarter of a thinner patch.
+fn Part.inward(self) -> Part {
+  (by_u, by_v) = @shape.slopes(off_border(@uv))
+  border = vec2(0.1 / max(by_u.length(), 0.4), 0.1 / max(by_v.length(), 0.4))
+  Part { shape: @shape, uv: @uv.max(border).min(1 - border) }
+}
+
+// About how far the spot is inside the border. It's negative outside.
+fn Part.depth(self) -> F64 {
+  (by_u, by_v) = @shape.slopes(@uv)
+  inside = @uv.min(1 - @uv) * by_u.cross(by_v).abs()
+  min(inside.x / by_v.length(), inside.y / by_u.length())
+}

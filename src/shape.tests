@@ -33,3 +33,24 @@ test "whatever is found in a tangled or collapsed patch is at the place" (seed: 
     expect (model.position(patch, uv.x, uv.y) - place).length() < 1e-6
   }
 }
+
+fn random_part(shape: Shape, edit rng: random.Rng) -> Part {
+  Part { shape, uv: vec2(rng.float(), rng.float()).map(t => (2 * t - 0.5).clamp(0, 1)) }
+}
+
+// The scales are from less than 1 dpi to the largest patches at the highest resolution.
+test "strips that only meet are never found to overlap, wherever the search starts" (seed: Int) {
+  var rng = random.new(seed)
+  widths = List.filled_by(2, _ => (rng.below(3_000_000) >> rng.below(12)) / 1000 * 1000)
+  zoom = 1 << rng.below(15)
+  strips = samples.moved(
+    samples.random_strips(widths, rng.chance(0.5), edit rng),
+    at => mesh.Place { x: at.x * zoom, y: at.y * zoom },
+  )
+
+  scale = 0.004 / F64(1 << rng.below(18))
+  (a, b) = (Shape(strips[0], scale), Shape(strips[1], scale))
+  for _ in 0..20 {
+    expect not random_part(a, edit rng).overlaps(random_part(b, edit rng))
+  }
+}
