@@ -474,3 +474,14 @@ test "bands that share a curved edge aren't added to each other at a low depth l
   warning = "coons: warning: --max-depth 3 left 2 patches coarse, starting with upper\n"
   with_tool(() => expect expect_added_once(upper, lower, "--max-depth 3") == warning)
 }
+
+test "a very thin patch isn't added to one that only touches it" with scenarios {
+  with_tool(() => {
+    hair = glaze("hair", "0.149", each("0.151", "0.149"), "20")
+    beside = glaze("beside", "-1", "0.149", "20")
+    patches = tint("tint", "-3", "3", "55") + each(hair + beside, beside + hair)
+    write_file("m", "page 0.4 0.1\nink black #000000\n{patches}")
+    expect run_command("m --dpi 254 --plate black")
+      == CommandResult { stdout: "P6\n4 1\n255\n@@@@@@ssssss" }
+  })
+}

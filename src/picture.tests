@@ -541,8 +541,7 @@ test "tiles that meet on or beside centers are added once, and so is one that's 
   (row[1].sides[1].edge_name, row[2].sides[3].edge_name) = ("line 3", "line 1")
   shapes = each(tiles, tiles.reversed(), row.reversed(), copy row[..])
   once = samples.moved(shapes, at => Place { x: at.x + shift, y: at.y + shift })
-  all_alike: Bool? = if once.size == 3 { each(false, true) } else { none }
-  first = samples.parted(tinted(once, fifth, _ => all_alike else each(false, true)))
+  first = samples.parted(tinted(once, fifth, _ => each(false, true)))
   twice = first + tinted(relabeled(once, "again"), fifth, _ => true)
   page = Page { width: 300_000, height: 300_000, paper: 0xffffff }
   picture = Picture(Artwork { page, inks: black, mesh: Mesh(twice) }, 254, 24)
