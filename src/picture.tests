@@ -1,3 +1,4 @@
+import arrays
 import random
 import tasks
 import vectors { Vec2, vec2 }
@@ -721,19 +722,75 @@ test "strips that share edges are added once, however thin they are, at any dept
   }
 }
 
-// The other strip is a copy that shares only one of its edges, as if the mesh were folded there.
+// The other strip is a copy. It may share one edge, as if the mesh were folded there.
 test "strips that lie on each other are both added, even if they share an edge" {
   set_time_limit(120s)
   var rng = random.new(each(0..4))
-  for round in 0..20 {
+  for round in 0..40 {
     max_depth: Depth = [1, 2, 3, 24][round % 4]
     width = 3_000_000 >> rng.below(8)
     strip = tinted(samples.random_strips([width], rng.chance(0.5), edit rng), fifth, _ => true)
     var other = relabeled(strip, "other")
-    other[0].sides[0].edge_name = strip[0].sides[0].edge_name
+    if round % 8 < 4 { other[0].sides[0].edge_name = strip[0].sides[0].edge_name }
     under = tinted([tile("page", -10, -10, 410, 410, 0)], fifth, _ => false)
     expect plate_of(under + strip + other, max_depth, black)
       == plate_of(under + strip, max_depth, black)
         .map(level => if level == 153 { 102 } else { level })
   }
+}
+
+// Each strip has its own steep blend of the clear ink, so that they're split differently.
+test "strips that only touch are added once, however thin they are" {
+  set_time_limit(120s)
+  var rng = random.new(each(0..4))
+  under = tinted([tile("page", -10, -10, 410, 410, 0)], fifth, _ => false)
+  for _ in 0..12 {
+    widths = List.filled_by(2 + rng.below(3), _ => {
+      [0, 2000, 20_000, 80_000, 160_000, 2_000_000][rng.below(6)]
+    })
+
+    shapes = unjoined(samples.random_strips(widths, rng.chance(0.3), edit rng))
+    strips = streaked(tinted(shapes, fifth, _ => true), edit rng)
+    alone = plate_of(strips.map(patch => Patch { ..patch, overprints: false }), 24, black_and_clear)
+    expect plate_of(under + strips, 24, black_and_clear) == alone.map(level => level - 51)
+  }
+}
+
+// A strip down a page of one pixel. Its sides are given in nanometers from the center.
+fn upright(name: Str, left: Int, right: Int) -> Patch {
+  corners = [(left, -200_000), (right, -200_000), (right, 300_000), (left, 300_000)]
+  places = mesh.per_side(i => Place { x: 50_000 + corners[i].0, y: corners[i].1 })
+  samples.straight_patch(name, places, [0; 4])
+}
+
+// That pixel's level, if each patch overprints 20%.
+fn level_under(patches: List<Patch>) -> u8 {
+  page = Page { width: 100_000, height: 100_000, paper: 0xffffff }
+  artwork = Artwork { page, inks: black, mesh: Mesh(tinted(patches, fifth, _ => true)) }
+  Picture(artwork, 254, 24).render_rows(0, 1).bytes[0]
+}
+
+test "a thin patch leaves no gap along the seam of a later layer" {
+  (middle, half_width) = (each(0, 1000, -9000), each(0, 3, 1000, 6000))
+  seam = middle + each(0, half_width, 2000, -11_000)
+  hair = upright("hair", middle - half_width, middle + half_width)
+  var west = upright("west", -200_000, seam), east = upright("east", seam, 200_000)
+  east.sides[3].edge_name = "west 1"
+  expect level_under(each([hair, west, east], [hair, east, west])) == 153
+}
+
+test "a thin patch in a slit between two joined patches isn't added to them" {
+  half_width = each(100, 1000, 6000)
+  (west, east) = (upright("west", -200_000, -half_width), upright("east", half_width, 200_000))
+
+  // They're joined by a patch above the page, whose first and third edges are their tops.
+  tops = [west.edge(0), east.edge(0)]
+  corners = [tops[0].start, tops[0].end, tops[1].start, tops[1].end]
+  var bridge = samples.straight_patch("bridge", arrays.map(corners, own => own.place), [0; 4])
+  (bridge.sides[0].edge_name, bridge.sides[2].edge_name) = ("west 0", "east 0")
+
+  var left: List<Patch> = [upright("hair", -half_width, half_width), west, east]
+  var patches: List<Patch> = [bridge]
+  while not left.is_empty() { patches.push(left.remove(each(0..left.size))) }
+  expect level_under(patches) == 204
 }
