@@ -59,10 +59,11 @@ None.
   printed if the picture couldn't be written.
 - Patches that only meet aren't added to each other, whatever their edges are named (rule 2). A
   pixel within a fifth of a pixel of where they meet gets just one of them, and an overprinting
-  patch leaves it to the earlier one (rule 11). An overlap of less than that may count as meeting.
-- A lone pixel may get an overprinting layer twice, or not at all, where the borders of several
-  patches crowd within a fifth of a pixel. That happens only along edges with different names, where
-  they're curved and another layer's edge crosses them, or among patches that are themselves that thin.
+  patch leaves it to the earlier one (rule 11).
+- A lone pixel may get an overprinting layer twice, or not at all, where curved edges with different
+  names meet and another layer's edge crosses them.
+- A patch of no width that lies on a shared edge is inside the two that share it, so it's added to
+  them. On an edge that isn't shared, it only touches.
 - An overprinting patch adds to the spread paint beneath it, but its own isn't added to other
   patches.
 - Spread paint isn't beneath the patches that are joined to its own by shared edges, directly or

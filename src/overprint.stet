@@ -126,7 +126,10 @@ fn Stack.lay(edit self, edit base: Pixel, touch: Touch, layers: [Layer]) {
     @added = Added { inks: ink.overprint(@added?.inks else ink.bare, own), last_layer: paint.layer }
     @keep_to(touch, layers)
   } else {
-    if layer.overprints { @points &= ~touch.points }
+    if layer.overprints and touch.is_near() {
+      @points &= ~touch.points
+      @visits.note(touch.visit(is_laid: false), layers)
+    }
 
     // Spread paint only goes where there's nothing nearer, and isn't added to anything.
     is_spread = touch.reaches and not paint.is_close()
@@ -137,7 +140,7 @@ fn Stack.lay(edit self, edit base: Pixel, touch: Touch, layers: [Layer]) {
 
 fn Stack.keep_to(edit self, touch: Touch, layers: [Layer]) {
   layer = layers[touch.paint.layer]
-  @visits.note(touch.visit(), layers)
+  @visits.note(touch.visit(is_laid: true), layers)
   @points = if @points == 0 { touch.points } else { @points & touch.points }
   if touch.points != ring.whole { @at_border = true }
   if @place is none and layer.is_blend { @place = layer.shape.at(touch.paint.uv.to_f64()) }
@@ -175,12 +178,19 @@ fn Touch.inks(self, layer: Layer, place: Vec2<F64>?) -> Coverage {
   ink.blend(layer.corners, Spot.nearest(own))
 }
 
-fn Touch.visit(self) -> Visit { Visit { layer: @paint.layer, uv: @paint.uv } }
 fn Touch.is_close(self) -> Bool { @reaches and @paint.is_close() }
+fn Touch.is_near(self) -> Bool { @is_close() or @points != 0 }
+
+fn Touch.visit(self, is_laid: Bool) -> Visit {
+  Visit { layer: @paint.layer, uv: @paint.uv, points: @points, is_laid }
+}
 
 // Whether an overprinting patch lies on the earlier ones here, and not just beside them.
 fn Stack.accepts(self, base: Pixel, touch: Touch, layers: [Layer]) -> Bool {
-  @has_room(base, touch) and not @visits.rule_out(touch.visit(), layers)
+  if not touch.is_near() { return false }
+  visit = touch.visit(is_laid: true)
+  @visits.call_for(visit, layers)
+    or (@has_room(base, touch) and not @visits.rule_out(visit, layers))
 }
 
 // The same, as far as the ring can tell.

@@ -89,6 +89,17 @@ pub fn Part.overlaps(self, other: Part, tries: Int = 3) -> Bool {
   found.depth() > least_depth or found.overlaps(self, tries - 1)
 }
 
+// Whether the other part is in this patch, or has no width and lies on its border.
+pub fn Part.holds(self, other: Part) -> Bool {
+  @under(other.inward()) is some(found) and found.depth() > -@shape.rounding()
+}
+
+// Whether the patch is less than half a pixel across here.
+pub fn Part.is_thin(self) -> Bool {
+  (by_u, by_v) = @shape.slopes(@inward().uv)
+  by_u.cross(by_v).abs() <= 0.5 * max(by_u.length(), by_v.length())
+}
+
 // Lengths are rounded as they're read, so two accounts of one straight edge may be this far apart.
 fn Shape.rounding(self) -> F64 { 2 * @nanometer }
 
