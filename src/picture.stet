@@ -117,8 +117,8 @@ pub data Findings { coarse_patches: List<Int> = [], excess: Excess? = none }
 pub fn Picture.write_ppm<E>(self, add: fn([u8]) fails E, view: View = View {}) -> Findings {
   add("P6\n{@width} {@height}\n255\n")
 
-  // With overprinting, a pixel takes about four times the memory.
-  band_pixels = if @has_overprints { max(max_band_pixels / 4, @width) } else { max_band_pixels }
+  // With overprinting, a pixel takes about eight times the memory.
+  band_pixels = if @has_overprints { max(max_band_pixels / 8, @width) } else { max_band_pixels }
   band_rows = min(band_pixels / @width, max_band_rows)
   tops = List.filled_by(@height.ceil_div(band_rows), index => index * band_rows)
   var coarse_patches = Set<Int>(), excess: Excess? = none

@@ -89,3 +89,29 @@ expect_added_once() {
 expect_added_once over-grid.mesh 600 $((4677 * 4677)) over-0.0
 expect_added_once over-wide.mesh 100000 10000000 over-far
 expect_added_once over-tall.mesh 100000 10000000 over-far
+
+# The same three, with one ink that fades out where an overprinting copy has another fade in. The copy
+# starts from its second corner. They total 100 everywhere, so no pixel is over that, and all are
+# over 99.
+for mesh in grid wide tall; do
+  awk '
+    $1 == "corner" { a = 50 + int(49 * sin($2 / 10 + $3 / 7)); $4 = a " 0" }
+    { print }
+    $1 == "page" { print "ink cyan #00aeef\nink black #000000" }
+    $1 == "patch" { copy[n++] = "patch over-" $2 " overprint"; side = 0 }
+    $1 == "corner" { corner = "corner " $2 " " $3 " 0 " (100 - a) }
+    $1 == "edge" { $2 = "over-" $2; copy[n + (side + 3) % 4] = corner "\n" $0; if (++side == 4) n += 4 }
+    END { for (i = 0; i < n; i++) print copy[i] }
+  ' $mesh.mesh > even-$mesh.mesh
+done
+
+# Takes the mesh, the resolution and the number of pixels.
+expect_even() {
+  "$PROGRAM" "$1" --dpi "$2" --max-depth 40 --ink-limit 100 --out out.ppm
+  "$PROGRAM" "$1" --dpi "$2" --max-depth 40 --ink-limit 99 --out out.ppm 2>&1 |
+    grep -q "^coons: over the ink limit: $3 pixels, up to 100.0%"
+}
+
+expect_even even-grid.mesh 600 $((4677 * 4677))
+expect_even even-wide.mesh 100000 10000000
+expect_even even-tall.mesh 100000 10000000
