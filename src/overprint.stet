@@ -167,12 +167,11 @@ fn Touch.inks(self, layer: Layer, place: Vec2<F64>?) -> Coverage {
     // They're only further apart if a piece is coarse, and then each keeps to its triangles.
     is_near = (layer.shape.at(own) - first).length() <= 2 * most_drift
     uv = (if is_near { layer.shape.find(first, own) } else { none }) else own
+
+    // The place may be beside this patch, and in a sheared one that leads far along the border.
     drift = (layer.shape.at(uv.map(t => t.clamp(0, 1))) - @center).length()
-    return ink.blend_short(
-      layer.corners,
-      Spot.nearest(if drift <= most_drift { uv } else { own }),
-      uv,
-    )
+    spot = Spot.nearest(if drift <= most_drift { uv } else { own })
+    return ink.blend_short(layer.corners, spot, uv)
   }
 
   ink.blend(layer.corners, Spot.nearest(own))
