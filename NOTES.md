@@ -1,7 +1,9 @@
 # Notes
 
 ## Open questions
-None.
+- Should a file be rejected if an ordinary patch comes between two overprinting ones that share an
+  edge? If it covers that edge, it hides the earlier one, and the color jumps there. For now it's
+  accepted, since a later patch covers an earlier one, as it does between two ordinary patches.
 
 ## Rules that must always hold
 1. Every pixel whose center lies inside the mesh is painted.
