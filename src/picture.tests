@@ -794,3 +794,23 @@ test "a thin patch in a slit between two joined patches isn't added to them" {
   while not left.is_empty() { patches.push(left.remove(each(0..left.size))) }
   expect level_under(patches) == 204
 }
+
+// The tip is a collapsed edge with different percentages at its ends, and it's just beside a
+// center.
+test "blends with an even sum are even at the tip of a leaf too" {
+  var rng = random.new(each(0..10))
+  leaf = samples.random_strips([3_000_000], true, edit rng)
+  tip = leaf[0].sides.map(own => own.corner.place).min() else panic("there are four corners")
+  [shape] = samples.moved(leaf, at => Place {
+    x: at.x - tip.x + 1_798_000,
+    y: at.y - tip.y + 20_066_000,
+  }) else panic("there's one")
+
+  var art = shape, shadow = Patch { ..relabeled([shape], "shadow")[0], overprints: true }
+  for i in 0..4 {
+    art.sides[i].corner.mix[0] = u16(rng.below(7001))
+    shadow.sides[i].corner.mix[0] = 7000 - art.sides[i].corner.mix[0]
+  }
+
+  expect plate_of([art, samples.restarted(shadow, edit rng)], 24, black)[39 * side + 3] == 77
+}
