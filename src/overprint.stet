@@ -143,7 +143,11 @@ fn Stack.keep_to(edit self, touch: Touch, layers: [Layer]) {
   @visits.note(touch.visit(is_laid: true), layers)
   @points = if @points == 0 { touch.points } else { @points & touch.points }
   if touch.points != ring.whole { @at_border = true }
-  if @place is none and layer.is_blend { @place = layer.shape.at(touch.paint.uv.to_f64()) }
+  if @place is none and layer.is_blend {
+    // All of a collapsed edge is at one place, so this stays a step inside the border.
+    step = 1 / F64(ink.steps)
+    @place = layer.shape.at(touch.paint.uv.to_f64().map(t => t.clamp(step, 1 - step)))
+  }
 }
 
 // How far from a pixel's center its spot may truly be: a fine piece's reach, and its flatness.
