@@ -1,4 +1,3 @@
-import arrays
 import random
 import tasks
 import vectors { Vec2, vec2 }
@@ -786,7 +785,7 @@ test "a thin patch in a slit between two joined patches isn't added to them" {
   // They're joined by a patch above the page, whose first and third edges are their tops.
   tops = [west.edge(0), east.edge(0)]
   corners = [tops[0].start, tops[0].end, tops[1].start, tops[1].end]
-  var bridge = samples.straight_patch("bridge", arrays.map(corners, own => own.place), [0; 4])
+  var bridge = samples.straight_patch("bridge", mesh.per_side(i => corners[i].place), [0; 4])
   (bridge.sides[0].edge_name, bridge.sides[2].edge_name) = ("west 0", "east 0")
 
   var left: List<Patch> = [upright("hair", -half_width, half_width), west, east]

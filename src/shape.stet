@@ -1,5 +1,4 @@
 // A patch's true shape, for what its triangles are too rough to tell. Lengths are in pixels.
-import arrays
 import vectors { Vec2, vec2 }
 import ./curve { Curve }
 import ./mesh { Patch }
@@ -38,14 +37,17 @@ fn cubic_of(curve: Curve) -> Cubic {
 fn value(c: Cubic, t: F64) -> Vec2<F64> { c[0] + (c[1] + (c[2] + c[3] * t) * t) * t }
 fn slope(c: Cubic, t: F64) -> Vec2<F64> { c[1] + (c[2] * 2 + c[3] * (3 * t)) * t }
 
-pub fn Shape.at(self, uv: Uv) -> Vec2<F64> {
-  value(arrays.map(@rows, row => value(row, uv.x)), uv.y)
+// Turns each row into one coefficient of a cubic in v.
+fn Shape.each_row(self, read_row: fn(Cubic) -> Vec2<F64>) -> Cubic {
+  [read_row(@rows[0]), read_row(@rows[1]), read_row(@rows[2]), read_row(@rows[3])]
 }
+
+pub fn Shape.at(self, uv: Uv) -> Vec2<F64> { value(@each_row(row => value(row, uv.x)), uv.y) }
 
 // How the position changes with u, and with v.
 fn Shape.slopes(self, uv: Uv) -> (Vec2<F64>, Vec2<F64>) {
-  by_u = value(arrays.map(@rows, row => slope(row, uv.x)), uv.y)
-  by_v = slope(arrays.map(@rows, row => value(row, uv.x)), uv.y)
+  by_u = value(@each_row(row => slope(row, uv.x)), uv.y)
+  by_v = slope(@each_row(row => value(row, uv.x)), uv.y)
   (by_u, by_v)
 }
 
