@@ -1,10 +1,5 @@
 # Notes
 
-## Open questions
-- Should a file be rejected if an ordinary patch comes between two overprinting ones that share an
-  edge? If it covers that edge, it hides the earlier one, and the color jumps there. For now it's
-  accepted, since a later patch covers an earlier one, as it does between two ordinary patches.
-
 ## Rules that must always hold
 1. Every pixel whose center lies inside the mesh is painted.
 2. Where two patches meet, there's no gap and no jump in color. Overprinting patches that only meet
@@ -64,8 +59,10 @@
   patch leaves it to the earlier one (rule 11).
 - A lone pixel may get an overprinting layer twice, or not at all, where curved edges with different
   names meet and another layer's edge crosses them.
-- A patch of no width that lies on a shared edge is inside the two that share it, so it's added to
-  them. On an edge that isn't shared, it only touches.
+- A patch of no width that lies on a shared edge is added to the two that share it if it comes before
+  both in the file, and otherwise isn't. On an edge that isn't shared, it only touches.
+- An ordinary patch may come between two overprinting ones that share an edge. It covers the earlier
+  one, so the color may jump at that edge, and the file is accepted.
 - An overprinting patch adds to the spread paint beneath it, but its own isn't added to other
   patches.
 - Spread paint isn't beneath the patches that are joined to its own by shared edges, directly or
