@@ -12,7 +12,14 @@ examples="$(dirname "$0")/../examples"
 rough="--dpi 150 --max-depth 2 --plate cyan --ink-limit 280"
 [ "$("$PROGRAM" "$examples/inks.mesh" $rough 2>&1 | cksum)" = "1336256608 1625799" ]
 
-# Its heaviest corner totals 320.
+# These are from before its overprinting code was tidied.
+[ "$("$PROGRAM" "$examples/overprint.mesh" --dpi 300 | cksum)" = "2724621703 2261017" ]
+black="--plate black --ink-limit 280"
+[ "$("$PROGRAM" "$examples/overprint.mesh" --dpi 300 $black 2>&1 | cksum)" = "1550291188 2261099" ]
+rough="--dpi 150 --max-depth 2 $black"
+[ "$("$PROGRAM" "$examples/overprint.mesh" $rough 2>&1 | cksum)" = "2775772179 564089" ]
+
+# The heaviest corner of inks.mesh totals 320.
 "$PROGRAM" "$examples/inks.mesh" --dpi 300 --ink-limit 320 > proof.ppm
 status=0
 "$PROGRAM" "$examples/inks.mesh" --dpi 300 --ink-limit 280 > marked.ppm 2> err || status=$?
