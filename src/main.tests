@@ -37,6 +37,88 @@ fn refusal(exit_code: u8, message: Str) -> CommandResult {
   CommandResult { exit_code, stderr: "coons: {message}\n" }
 }
 
+const process_inks = """
+  ink cyan #00aeef
+  ink magenta #ec008c
+  ink yellow #fff200
+  ink black #231f20
+  """
+
+const two_inks = "ink rust #c08060\nink slate #8090a0"
+
+// Writes a patch. `title` is its name, and then `overprint` if it does. Each side is what follows
+// `corner` and what follows `edge`, and the patch starts from the side at `first`.
+fn patch(title: Str, sides: [(Str, Str); 4], first: Int = 0) -> Text {
+  var text = "patch {title}\n"
+  for i in 0..4 {
+    (corner, edge) = sides[(first + i) % 4]
+    text.add("corner {corner}\nedge {edge}\n")
+  }
+
+  text
+}
+
+// A patch from y = -1 to 1. Each of `left` and `right` is an x and the color or percentages there.
+// Its edges are its own, unless they're named.
+fn strip(
+  title: Str,
+  left: (Str, Str),
+  right: (Str, Str),
+  left_edge: Str? = none,
+  right_edge: Str? = none,
+) -> Text {
+  name = title.cut(' ').0
+  patch(title, [
+    ("{left.0} -1 {left.1}", "{name}-top"),
+    ("{right.0} -1 {right.1}", right_edge else "{name}-right"),
+    ("{right.0} 1 {right.1}", "{name}-bottom"),
+    ("{left.0} 1 {left.1}", left_edge else "{name}-left"),
+  ])
+}
+
+// A strip that's the same all over.
+fn tint(
+  title: Str,
+  left: Str,
+  right: Str,
+  mix: Str,
+  left_edge: Str? = none,
+  right_edge: Str? = none,
+) -> Text {
+  strip(title, (left, mix), (right, mix), left_edge, right_edge)
+}
+
+// Its one pixel is in the middle of the ramp.
+fn ramp() -> Text {
+  "page 0.1 0.1 #f0e6dc\n{process_inks}\n"
+    + strip("ramp", ("-99.95", "100 0 20 40"), ("100.05", "0 100 60 80"))
+}
+
+fn covered_tints() -> Text {
+  "page 0.4 0.1 #787878\n{two_inks}\n"
+    + tint("under", "-1", "0.3", "100 62.5")
+    + tint("hole", "0.1", "0.2", "0 0")
+    + tint("tint", "0.2", "0.3", "0 50")
+}
+
+fn shadows() -> Text {
+  "page 0.4 0.1\n{process_inks}\n"
+    + tint("pale", "-1", "1", "20 10 0 0")
+    + tint("deep", "0.2", "0.3", "80 70 70 90")
+    + tint("deeper", "0", "0.1", "80 80 80 100")
+}
+
+// Expects two flat patches of 40% to leave just that, and returns what's on standard error.
+fn expect_added_once(upper: [(Str, Str); 4], lower: [(Str, Str); 4], options: Str) -> Text {
+  patches = patch("upper overprint", upper) + patch("lower overprint", lower)
+  write_file("m", "page 60 40\nink black #000000\n{patches}")
+  result = run_command("m --dpi 300 {options} --ink-limit 40 --out p.ppm")
+  expect result.exit_code == 0
+  pixels = read_file_bytes("p.ppm")?.strip_prefix("P6\n709 472\n255\n") else panic("it's saved")
+  expect pixels.has(153) and pixels.all(level => level is 153 | 255)
+  result.stderr
+}
+
 test "prints or saves the picture" with scenarios {
   with_tool(() => {
     expect run_command("in --dpi 1") == CommandResult { stdout: tiles_at_1_dpi }
@@ -110,51 +192,11 @@ test "a failure while saving leaves the old picture or the new one" with scenari
   })
 }
 
-const process_inks = """
-  ink cyan #00aeef
-  ink magenta #ec008c
-  ink yellow #fff200
-  ink black #231f20
-  """
-
-// A patch from y = -1 to 1. Each of `left` and `right` is an x and the percentages there.
-fn strip(name: Str, left: (Str, Str), right: (Str, Str)) -> Text {
-  """
-    patch {name}
-    corner {left.0} -1 {left.1}
-    edge {name}-top
-    corner {right.0} -1 {right.1}
-    edge {name}-right
-    corner {right.0} 1 {right.1}
-    edge {name}-bottom
-    corner {left.0} 1 {left.1}
-    edge {name}-left
-
-    """
-}
-
-fn tint(name: Str, left: Str, right: Str, mix: Str) -> Text {
-  strip(name, (left, mix), (right, mix))
-}
-
-// Its one pixel is in the middle of the ramp.
-fn ramp() -> Text {
-  "page 0.1 0.1 #f0e6dc\n{process_inks}\n"
-    + strip("ramp", ("-99.95", "100 0 20 40"), ("100.05", "0 100 60 80"))
-}
-
-fn layers() -> Text {
-  "page 0.4 0.1 #787878\nink rust #c08060\nink slate #8090a0\n"
-    + tint("under", "-1", "0.3", "100 62.5")
-    + tint("hole", "0.1", "0.2", "0 0")
-    + tint("tint", "0.2", "0.3", "0 50")
-}
-
 test "a file with inks gives their proof" with scenarios {
   with_tool(() => {
     write_file("m", ramp())
     expect run_command("m --dpi 254") == CommandResult { stdout: "P6\n1 1\n255\n8-/" }
-    write_file("m", layers())
+    write_file("m", covered_tints())
     expect run_command("m --dpi 254") == CommandResult { stdout: "P6\n4 1\n255\n>,#xxxZ^bxxx" }
   })
 }
@@ -165,8 +207,8 @@ test "a mistake in a file's inks is a mistake in the mesh" with scenarios {
     expect run_command("m --dpi 254")
       == refusal(1, "m:7: expected `corner X Y` and 4 percentages, one for each ink")
 
-    patches = tint("west", "0", "0.1", "60 0") + tint("east", "0.1", "0.2", "0 60")
-    joined = patches.replace("west-right", "seam").replace("east-left", "seam")
+    joined = tint("west", "0", "0.1", "60 0", right_edge: "seam")
+      + tint("east", "0.1", "0.2", "0 60", left_edge: "seam")
     write_file("m", "page 0.2 0.1\nink black #231f20\nink key #231f20\n{joined}")
     message =
       "m:21: patches west (line 8) and east share edge seam but disagree on the colors at its ends"
@@ -179,7 +221,7 @@ test "a plate is one ink in gray, and is white outside the mesh" with scenarios 
     write_file("m", ramp())
     expect run_command("m --dpi 254 --plate black") == CommandResult { stdout: "P6\n1 1\n255\nfff" }
 
-    write_file("m", layers())
+    write_file("m", covered_tints())
     for (name, levels) in [("rust", [0, 255, 255, 255]), ("slate", [96, 255, 128, 255])] {
       expect run_command("--plate {name} m --dpi 254 -o out") == CommandResult {}
       expect read_file_bytes("out")
@@ -197,13 +239,6 @@ test "a plate that the file doesn't have is refused, and nothing is saved" with 
       == refusal(2, "--plate needs a file with inks")
     expect read_file("out") is none
   })
-}
-
-fn shadows() -> Text {
-  "page 0.4 0.1\n{process_inks}\n"
-    + tint("pale", "-1", "1", "20 10 0 0")
-    + tint("deep", "0.2", "0.3", "80 70 70 90")
-    + tint("deeper", "0", "0.1", "80 80 80 100")
 }
 
 test "pixels over the ink limit are marked and reported, and the picture is still made"
@@ -264,17 +299,10 @@ test "an ink limit is from 1 to 800, and needs a file with inks" with scenarios 
   })
 }
 
-// A tint that overprints.
-fn glaze(name: Str, left: Str, right: Str, mix: Str) -> Text {
-  tint(name, left, right, mix).replace("patch {name}", "patch {name} overprint")
-}
-
-const two_inks = "ink rust #c08060\nink slate #8090a0"
-
 test "an overprinting patch adds to what's beneath it, and is as usual on bare paper"
     with scenarios {
   with_tool(() => {
-    patches = tint("art", "-1", "0.2", "85 15") + glaze("shadow", "0.1", "0.3", "0 50")
+    patches = tint("art", "-1", "0.2", "85 15") + tint("shadow overprint", "0.1", "0.3", "0 50")
     write_file("m", "page 0.4 0.1 #787878\n{two_inks}\n{patches}")
     expect run_command("m --dpi 254") == CommandResult { stdout: "P6\n4 1\n255\nXA5@2+Z^bxxx" }
   })
@@ -283,8 +311,8 @@ test "an overprinting patch adds to what's beneath it, and is as usual on bare p
 test "overprinting patches add in turn, and a later ordinary one replaces them" with scenarios {
   with_tool(() => {
     patches = tint("art", "-1", "1", "20 52")
-      + glaze("one", "0.1", "0.6", "5 12.25")
-      + glaze("two", "0.2", "0.7", "0 14.5")
+      + tint("one overprint", "0.1", "0.6", "5 12.25")
+      + tint("two overprint", "0.2", "0.7", "0 14.5")
       + tint("label", "0.3", "0.8", "0 60")
     write_file("m", "page 0.4 0.1\n{two_inks}\n{patches}")
     expect run_command("m --dpi 254 --plate slate")
@@ -295,12 +323,12 @@ test "overprinting patches add in turn, and a later ordinary one replaces them" 
 test "the ink limit judges the sums, in which each ink stops at 100" with scenarios {
   with_tool(() => {
     page = "page 0.3 0.1\n{process_inks}\n"
-    shadow = glaze("shadow", "0.1", "0.2", "0 0 0 90")
+    shadow = tint("shadow overprint", "0.1", "0.2", "0 0 0 90")
     write_file("m", page + tint("art", "-1", "1", "80 70 70 30") + shadow)
     expect run_command("m --dpi 254 --ink-limit 300 --out p.ppm")
       == refusal(4, "over the ink limit: 1 pixel, up to 320.0%, first in patch shadow")
 
-    wide = glaze("shadow", "0.1", "2", "0 0 0 90")
+    wide = tint("shadow overprint", "0.1", "2", "0 0 0 90")
     write_file("m", page + tint("art", "-1", "1", "66.67 70.1 63.23 30") + wide)
     expect run_command("m --dpi 254 --ink-limit 300 --plate cyan")
       == CommandResult { stdout: "P6\n3 1\n255\nUUUUUUUUU" }
@@ -310,9 +338,9 @@ test "the ink limit judges the sums, in which each ink stops at 100" with scenar
 test "a marked pixel belongs to the last patch on it, even one that adds nothing" with scenarios {
   with_tool(() => {
     patches = tint("art", "-1", "1", "80 70")
-      + glaze("shadow", "-1", "0.2", "0 10")
-      + glaze("clear", "-1", "0.1", "0 0")
-      + glaze("last", "0.1", "1", "0 0")
+      + tint("shadow overprint", "-1", "0.2", "0 10")
+      + tint("clear overprint", "-1", "0.1", "0 0")
+      + tint("last overprint", "0.1", "1", "0 0")
     write_file("m", "page 0.3 0.1\n{two_inks}\n{patches}")
     expect run_command("m --dpi 254 --ink-limit 100 --out p.ppm")
       == refusal(4, "over the ink limit: 3 pixels, up to 160.0%, first in patch clear")
@@ -321,9 +349,13 @@ test "a marked pixel belongs to the last patch on it, even one that adds nothing
 
 test "only the top layer of a fold is added" with scenarios {
   with_tool(() => {
-    curl = glaze("curl", "0", "0.1", "0 25")
-      .replace("curl-top", "curl-top 3 -1 3 -1")
-      .replace("curl-bottom", "curl-bottom 3 1 3 1")
+    curl = patch("curl overprint", [
+      ("0 -1 0 25", "top 3 -1 3 -1"),
+      ("0.1 -1 0 25", "right"),
+      ("0.1 1 0 25", "bottom 3 1 3 1"),
+      ("0 1 0 25", "left"),
+    ])
+
     write_file("m", "page 0.3 0.1\n{two_inks}\n" + tint("art", "-1", "1", "10 30") + curl)
     expect run_command("m --dpi 254 --plate slate")
       == CommandResult { stdout: "P6\n3 1\n255\nsssssssss" }
@@ -341,11 +373,11 @@ test "a patch that's named overprint is an ordinary one" with scenarios {
 
 test "the word without inks, or another in its place, is a mistake in the mesh" with scenarios {
   with_tool(() => {
-    patches = tint("art", "-1", "1", "#406080") + glaze("shadow", "-2", "2", "#202020")
+    patches = tint("art", "-1", "1", "#406080") + tint("shadow overprint", "-2", "2", "#202020")
     write_file("m", "page 0.1 0.1\n{patches}")
     expect run_command("m --dpi 254") == refusal(1, "m:11: `overprint` needs a file with inks")
 
-    shadow = glaze("shadow", "-1", "1", "0 50").replace("overprint", "multiply")
+    shadow = tint("shadow multiply", "-1", "1", "0 50")
     write_file("m", "page 0.1 0.1\n{two_inks}\n{shadow}")
     expect run_command("m --dpi 254") == refusal(1, "m:4: expected `patch NAME`")
   })
@@ -355,48 +387,47 @@ test "an overprinting patch may touch an ordinary one, but not share an edge" wi
   with_tool(() => {
     page = "page 0.4 0.1\nink black #000000\n"
     beneath = tint("tint", "-3", "3", "20")
-    touching = tint("west", "-1", "0.2", "60") + tint("east", "0.2", "1", "60")
-    joined = touching.replace("west-right", "seam").replace("east-left", "seam")
-    for (patches, line) in [(beneath + joined, 16), (joined, 7)] {
+    for (earlier, line) in [(beneath[..], 16), ("", 7)] {
       message =
         "m:{line + 13}: patches west (line {line}) and east share edge seam but only one overprints"
-      for name in ["west", "east"] {
-        write_file("m", page + patches.replace("patch {name}", "patch {name} overprint"))
+      for (west, east) in [("west overprint", "east"), ("west", "east overprint")] {
+        joined = tint(west, "-1", "0.2", "60", right_edge: "seam")
+          + tint(east, "0.2", "1", "60", left_edge: "seam")
+        write_file("m", page + earlier + joined)
         expect run_command("m --dpi 254 --plate black") == refusal(1, message)
       }
     }
 
-    write_file("m", page + beneath + touching.replace("patch west", "patch west overprint"))
+    touching = tint("west overprint", "-1", "0.2", "60") + tint("east", "0.2", "1", "60")
+    write_file("m", page + beneath + touching)
     expect run_command("m --dpi 254 --plate black")
       == CommandResult { stdout: "P6\n4 1\n255\n333333ffffff" }
   })
 }
 
-// Takes each corner with the edge after it, and starts from the one at `first`.
-fn patch_from(title: Str, first: Int, sides: [Str; 4]) -> Text {
-  "patch {title}\n" + List.filled_by(4, i => "corner {sides[(first + i) % 4]}\n").join("")
-}
-
 test "a sum that's exactly the ink limit isn't marked, whichever corner a patch starts from"
     with scenarios {
   with_tool(() => {
-    art = patch_from("art", 0, [
-      "5 5 100 100 100 0\nedge a1",
-      "55 5 0 100 100 0\nedge a2",
-      "55 35 0 100 100 0\nedge a3",
-      "5 35 100 100 100 0\nedge a4",
+    handles = each("", "15 -3 30 12")
+    art = patch("art", [
+      ("5 5 100 100 100 0", "a1 {handles}"),
+      ("55 5 0 100 100 0", "a2"),
+      ("55 35 0 100 100 0", "a3"),
+      ("5 35 100 100 100 0", "a4"),
     ])
 
-    shadow = patch_from("shadow overprint", each(0..4), [
-      "5 5 0 0 0 0\nedge s1",
-      "55 5 0 0 0 100\nedge s2",
-      "55 35 0 0 0 100\nedge s3",
-      "5 35 0 0 0 0\nedge s4",
-    ])
+    shadow = patch(
+      "shadow overprint",
+      [
+        ("5 5 0 0 0 0", "s1 {handles}"),
+        ("55 5 0 0 0 100", "s2"),
+        ("55 35 0 0 0 100", "s3"),
+        ("5 35 0 0 0 0", "s4"),
+      ],
+      first: each(0..4),
+    )
 
-    straight = "page 60 40\n{process_inks}\n{art}{shadow}"
-    curved = straight.replace("a1", "a1 15 -3 30 12").replace("s1", "s1 15 -3 30 12")
-    write_file("m", each(straight, curved))
+    write_file("m", "page 60 40\n{process_inks}\n{art}{shadow}")
     expect run_command("m --dpi 300 --ink-limit 300 --out p.ppm") == CommandResult {}
     expect run_command("m --dpi 30 --ink-limit 299 --out p.ppm").exit_code == 4
   })
@@ -404,13 +435,8 @@ test "a sum that's exactly the ink limit isn't marked, whichever corner a patch 
 
 test "two blends that total 70% are 77 all over their plate" with scenarios {
   with_tool(() => {
-    shadow = patch_from("shadow overprint", each(0..4), [
-      "0.7 1 70\nedge bottom",
-      "0 1 0\nedge left",
-      "0 -1 0\nedge top",
-      "0.7 -1 70\nedge right",
-    ])
-
+    sides = [("0.7 1 70", "bottom"), ("0 1 0", "left"), ("0 -1 0", "top"), ("0.7 -1 70", "right")]
+    shadow = patch("shadow overprint", sides, first: each(0..4))
     art = strip("art", ("0", "70"), ("0.7", "0"))
     write_file("m", "page 0.7 0.1\nink black #000000\n{art}{shadow}")
     expect run_command("m --dpi 254 --plate black --ink-limit 70")
@@ -421,38 +447,26 @@ test "two blends that total 70% are 77 all over their plate" with scenarios {
 test "flat tints that total a hundredth too much are marked, even if they share an edge"
     with scenarios {
   with_tool(() => {
-    folded = (glaze("front", "-1", "2", "30") + glaze("back", "0.1", "2", "30"))
-      .replace("front-right", "crease")
-      .replace("back-right", "crease")
+    folded = tint("front overprint", "-1", "2", "30", right_edge: "crease")
+      + tint("back overprint", "0.1", "2", "30", right_edge: "crease")
     write_file("m", "page 0.3 0.1\nink black #000000\n" + tint("tint", "-3", "3", "0.01") + folded)
     expect run_command("m --dpi 254 --ink-limit 60 --out p.ppm")
       == refusal(4, "over the ink limit: 2 pixels, up to 60.0%, first in patch back")
   })
 }
 
-// Expects two flat patches of 40% to leave just that, and returns what's on standard error.
-fn expect_added_once(upper: [Str; 4], lower: [Str; 4], options: Str) -> Text {
-  patches = patch_from("upper overprint", 0, upper) + patch_from("lower overprint", 0, lower)
-  write_file("m", "page 60 40\nink black #000000\n{patches}")
-  result = run_command("m --dpi 300 {options} --ink-limit 40 --out p.ppm")
-  expect result.exit_code == 0
-  pixels = read_file_bytes("p.ppm")?.strip_prefix("P6\n709 472\n255\n") else panic("it's saved")
-  expect pixels.has(153) and pixels.all(level => level is 153 | 255)
-  result.stderr
-}
-
 test "the halves of a leaf aren't added to each other at its tips" with scenarios {
   upper = [
-    "5 10 40\nedge top 20 25 40 19",
-    "55 10 40\nedge r1",
-    "55 10 40\nedge seam 40 20 20 26",
-    "5 10 40\nedge l1",
+    ("5 10 40", "top 20 25 40 19"),
+    ("55 10 40", "r1"),
+    ("55 10 40", "seam 40 20 20 26"),
+    ("5 10 40", "l1"),
   ]
   lower = [
-    "5 10 40\nedge seam 20 26 40 20",
-    "55 10 40\nedge r2",
-    "55 10 40\nedge bottom 40 25 20 31",
-    "5 10 40\nedge l2",
+    ("5 10 40", "seam 20 26 40 20"),
+    ("55 10 40", "r2"),
+    ("55 10 40", "bottom 40 25 20 31"),
+    ("5 10 40", "l2"),
   ]
   with_tool(() => expect expect_added_once(upper, lower, "") == "")
 }
@@ -460,16 +474,16 @@ test "the halves of a leaf aren't added to each other at its tips" with scenario
 test "bands that share a curved edge aren't added to each other at a low depth limit"
     with scenarios {
   upper = [
-    "5 10 40\nedge top 27 28 46 10",
-    "55 10 40\nedge r1",
-    "55 14 40\nedge seam 50 11 13 35",
-    "5 14 40\nedge l1",
+    ("5 10 40", "top 27 28 46 10"),
+    ("55 10 40", "r1"),
+    ("55 14 40", "seam 50 11 13 35"),
+    ("5 14 40", "l1"),
   ]
   lower = [
-    "5 14 40\nedge seam 13 35 50 11",
-    "55 14 40\nedge r2",
-    "55 18 40\nedge bottom 28 18 32 41",
-    "5 18 40\nedge l2",
+    ("5 14 40", "seam 13 35 50 11"),
+    ("55 14 40", "r2"),
+    ("55 18 40", "bottom 28 18 32 41"),
+    ("5 18 40", "l2"),
   ]
   warning = "coons: warning: --max-depth 3 left 2 patches coarse, starting with upper\n"
   with_tool(() => expect expect_added_once(upper, lower, "--max-depth 3") == warning)
@@ -477,8 +491,8 @@ test "bands that share a curved edge aren't added to each other at a low depth l
 
 test "a very thin patch isn't added to one that only touches it" with scenarios {
   with_tool(() => {
-    hair = glaze("hair", "0.149", each("0.151", "0.149"), "20")
-    beside = glaze("beside", "-1", "0.149", "20")
+    hair = tint("hair overprint", "0.149", each("0.151", "0.149"), "20")
+    beside = tint("beside overprint", "-1", "0.149", "20")
     patches = tint("tint", "-3", "3", "55") + each(hair + beside, beside + hair)
     write_file("m", "page 0.4 0.1\nink black #000000\n{patches}")
     expect run_command("m --dpi 254 --plate black")
