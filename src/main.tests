@@ -127,6 +127,67 @@ test "prints or saves the picture" with scenarios {
   })
 }
 
+test "colors are blended in linear light" with scenarios {
+  with_tool(() => {
+    write_file("m", "page 0.1 0.1\n" + strip("ramp", ("-99.95", "#00a520"), ("100.05", "#a50070")))
+    expect run_command("m --dpi 254") == CommandResult { stdout: "P6\n1 1\n255\nxxT" }
+  })
+}
+
+// The seam is straight, though only one of its patches leaves out its handles.
+test "the picture has the centers that are on the page, and later patches cover earlier ones"
+    with scenarios {
+  with_tool(() => {
+    west = patch("west", [
+      ("-1 -1 #616263", "west-top"),
+      ("0.1 -1 #616263", "seam"),
+      ("0.1 2 #616263", "west-bottom"),
+      ("-1 2 #616263", "west-left"),
+    ])
+
+    east = patch("east", [
+      ("0.1 -1 #616263", "east-top"),
+      ("0.4 -1 #616263", "east-right"),
+      ("0.4 2 #616263", "east-bottom"),
+      ("0.1 2 #616263", "seam 0.1 1 0.1 0"),
+    ])
+
+    label = tint("label", "0.2", "0.3", "#58595a")
+    write_file("m", "page 0.45 0.149 #2e2e2e  // five centers across\n{west}{east}{label}")
+    expect run_command("m --dpi 254") == CommandResult { stdout: "P6\n5 1\n255\nabcabcXYZabc..." }
+  })
+}
+
+test "a fold shows its top layer" with scenarios {
+  with_tool(() => {
+    curl = patch("curl", [
+      ("-168.7 -1 #303030", "a 131.3 -1 131.3 -1"),
+      ("-168.7 -1 #7b7b7b", "b"),
+      ("-168.7 1 #7b7b7b", "c 131.3 1 131.3 1"),
+      ("-168.7 1 #303030", "d"),
+    ])
+
+    write_file("m", "page 0.1 0.1\n{curl}")
+    expect run_command("m --dpi 254") == CommandResult { stdout: "P6\n1 1\n255\nnnn" }
+  })
+}
+
+test "a coarse patch paints the page even if only its bulge lies there" with scenarios {
+  with_tool(() => {
+    bulge = patch("bulge", [
+      ("-1 -3 #616263", "a"),
+      ("1 -3 #616263", "b"),
+      ("1 -2 #616263", "c 1 2 -1 2"),
+      ("-1 -2 #616263", "d"),
+    ])
+
+    write_file("m", "page 0.3 0.1 #2e2e2e\n{bulge}")
+    stderr = "coons: warning: --max-depth 0 left 1 patch coarse, starting with bulge\n"
+    expect run_command("m --dpi 254 --max-depth 0")
+      == CommandResult { stdout: "P6\n3 1\n255\nabcabcabc", stderr }
+  })
+}
+
 test "the operator is warned if the depth limit leaves a patch coarse" with scenarios {
   with_tool(() => {
     write_file("bent", tiles.replace("edge e", "edge e 60 8 60 17"))
@@ -153,7 +214,7 @@ test "the depth limit is 24 unless it's given" with scenarios {
 
 test "a file whose patches disagree is rejected, and nothing is saved" with scenarios {
   with_tool(() => {
-    write_file("bad", tiles.replace("25.40 0", "25.5 0"))
+    write_file("bad", tiles.replace("25.40 0", each("25.5 0", "25.400001 0")))
     message = "bad:19: patches west (line 6) and east share edge seam but disagree on its endpoints"
     expect run_command("bad -r 1 -o out") == refusal(1, message)
     expect read_file("out") is none
@@ -497,5 +558,30 @@ test "a very thin patch isn't added to one that only touches it" with scenarios 
     write_file("m", "page 0.4 0.1\nink black #000000\n{patches}")
     expect run_command("m --dpi 254 --plate black")
       == CommandResult { stdout: "P6\n4 1\n255\n@@@@@@ssssss" }
+  })
+}
+
+test "an ordinary patch between two joined overprinting ones covers the earlier one"
+    with scenarios {
+  with_tool(() => {
+    patches = tint("west overprint", "-1", "0.2", "20", right_edge: "seam")
+      + tint("label", "-2", "2", "60")
+      + tint("east overprint", "0.2", "1", "20", left_edge: "seam")
+    write_file("m", "page 0.4 0.1\nink black #000000\n{patches}")
+    expect run_command("m --dpi 254 --plate black")
+      == CommandResult { stdout: "P6\n4 1\n255\nffffff333333" }
+  })
+}
+
+test "a patch of no width on a shared edge is added only if it comes before both" with scenarios {
+  with_tool(() => {
+    west = tint("west overprint", "-1", "0.15", "60", right_edge: "seam")
+    east = tint("east overprint", "0.15", "1", "60", left_edge: "seam")
+    hair = tint("hair overprint", "0.15", "0.15", "20")
+    (patches, middle) =
+      each((hair + west + east, "333"), (west + hair + east, "fff"), (west + east + hair, "fff"))
+    write_file("m", "page 0.3 0.1\nink black #000000\n{patches}")
+    expect run_command("m --dpi 254 --plate black")
+      == CommandResult { stdout: "P6\n3 1\n255\nfff{middle}fff" }
   })
 }
