@@ -6,15 +6,14 @@
 // triangles.
 part overprint
 
-import graph { UnionFind }
 import shading { Rgb }
 import vectors { Vec2, Vec3 }
-import ./ink { Coverage, InkIndex, Mix, Spot }
-import ./mesh { Color, Patch }
+import ./ink { Coverage, InkIndex, Spot }
+import ./inked_patch { InkedPatch }
+import ./mesh { Color }
 import ./pieces { Piece }
 import ./quality
 import ./ring { Ring }
-import ./shape { Shape }
 import ./surface { Uv }
 import ./visits { Visit, Visits }
 
@@ -22,10 +21,9 @@ import ./visits { Visit, Visits }
 const spare_reach = 1.0 / 1024
 const fine_reach = quality.flatness + spare_reach
 
-// `layer` is the position of the patch that painted the pixel, and `gap` is how far the pixel's
-// center is from that piece. On bare paper, it's infinite. `uv` is where on the patch its color is
-// from.
-type Pixel { color: Rgb, uv: Vec2<F32>, layer: Size, gap: F32, height: F32 }
+// `patch_index` says which patch painted the pixel, and `gap` is how far the pixel's center is from
+// that piece. On bare paper, it's infinite. `uv` is where on the patch its color is from.
+type Pixel { color: Rgb, uv: Vec2<F32>, patch_index: Size, gap: F32, height: F32 }
 
 fn Pixel.is_painted(self) -> Bool { @gap < F32.infinity() }
 
@@ -45,7 +43,10 @@ fn Pixel.covers(self, below: Pixel) -> Bool {
   claim if result and below.is_painted() { @is_painted() }
 
   are_both_close = max(@gap, below.gap) <= F32(fine_reach)
-  if are_both_close and @layer != below.layer { return @layer > below.layer }
+  if are_both_close and @patch_index != below.patch_index {
+    return @patch_index > below.patch_index
+  }
+
   if @gap != below.gap { @gap < below.gap } else { @height > below.height }
 }
 
@@ -60,7 +61,7 @@ pub fn Band.new(width: Size, top: Size, bottom: Size, paper: Color) -> Band {
   bare = Pixel {
     color: shading.srgb(paper),
     uv: Vec2.zero(),
-    layer: 0,
+    patch_index: 0,
     gap: F32.infinity(),
     height: 0,
   }
@@ -93,14 +94,14 @@ pub fn Window.is_near(self, piece: Piece, least_reach: F64 = 0) -> Bool {
   left < right and top < bottom
 }
 
-pub fn Band.paint(edit self, piece: Piece, layer: Size) {
+pub fn Band.paint(edit self, piece: Piece, patch_index: Size) {
   claim @pixels.size == (old @pixels).size
   claim every at, before in old @pixels {
     if before.is_painted() { @pixels[at].is_painted() }
   }
 
   window = @window
-  window.for_each_pixel(piece, layer, reach_of(piece), (target, painted) => {
+  window.for_each_pixel(piece, patch_index, reach_of(piece), (target, painted) => {
     edit pixel = @pixels[target.at]
     if painted.covers(pixel) { pixel = painted }
   })
@@ -110,7 +111,13 @@ pub fn Band.paint(edit self, piece: Piece, layer: Size) {
 data Target { at: Size, center: Vec2<F64>, gap: F64 }
 
 // Visits the pixels whose centers are within `reach` of a piece, with what it would paint there.
-fn Window.for_each_pixel(self, piece: Piece, layer: Size, reach: F64, visit: fn(Target, Pixel)) {
+fn Window.for_each_pixel(
+  self,
+  piece: Piece,
+  patch_index: Size,
+  reach: F64,
+  visit: fn(Target, Pixel),
+) {
   [a, b, c] = piece.corners
   triangle = Triangle { a: a.point.at, b: b.point.at, c: c.point.at }
   highest = min(min(a.point.at.y, b.point.at.y), c.point.at.y)
@@ -129,7 +136,7 @@ fn Window.for_each_pixel(self, piece: Piece, layer: Size, reach: F64, visit: fn(
       painted = Pixel {
         color: point.color(),
         uv: uv.to_f32(),
-        layer,
+        patch_index,
         gap: F32(gap),
         height: height_at(uv),
       }
@@ -142,12 +149,16 @@ fn Window.for_each_pixel(self, piece: Piece, layer: Size, reach: F64, visit: fn(
 pub fn Band.pixel_count(self) -> Size { @pixels.size }
 
 // The part of a patch that a pixel shows, beneath anything that overprints it.
-pub data Source { layer: Size, uv: Uv }
+pub data Source { patch_index: Size, uv: Uv }
 
 // Pixels are counted row by row. Returns none for bare paper.
 pub fn Band.source(self, at: Size) -> Source? {
   pixel = @pixels[at]
-  if pixel.is_painted() { Source { layer: pixel.layer, uv: pixel.uv.to_f64() } } else { none }
+  if pixel.is_painted() {
+    Source { patch_index: pixel.patch_index, uv: pixel.uv.to_f64() }
+  } else {
+    none
+  }
 }
 
 // Three sRGB bytes for each pixel of a file without inks, row by row.

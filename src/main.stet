@@ -82,7 +82,7 @@ fn run(options: Options) {
 
   if findings.excess is some(excess) {
     noun = if excess.pixels == 1 { "pixel" } else { "pixels" }  // `with_noun` would add commas.
-    name = artwork.mesh.patches[excess.first_layer].name
+    name = artwork.mesh.patches[excess.first_patch].name
     message =
       "over the ink limit: {excess.pixels} {noun}, up to {ink.percent_text(excess.highest)}, "
         + "first in patch {name}"

@@ -4,35 +4,6 @@
 // patch is painted by itself, as a coat, and the finished coat is then laid on the band.
 part of band
 
-// What it takes to lay a patch on the earlier ones, and to print it. Patches are in the same
-// `group` if they're joined by shared edges, directly or through others, and it's the position of
-// the last of them. A patch `is_blend` unless it's a flat tint.
-pub data Layer { corners: [Mix; 4], is_blend: Bool, shape: Shape, overprints: Bool, group: Size }
-
-pub fn layers_of(patches: [Patch], pixels_per_nanometer: F64) -> List<Layer> {
-  var groups = UnionFind(), first_users = Map<Text, Size>()
-  for index, patch in patches {
-    for side in patch.sides {
-      _ = groups.union(index, first_users.get_or_insert(side.edge_name, index))
-    }
-  }
-
-  var last_members = List<Size>.filled(patches.size, 0)
-  for index in 0..patches.size { last_members[groups.find(index)] = index }
-
-  List.filled_by(patches.size, index => {
-    patch = patches[index]
-    corners = patch.mixes()
-    Layer {
-      corners,
-      is_blend: corners.any(mix => mix != corners[0]),
-      shape: Shape(patch, pixels_per_nanometer),
-      overprints: patch.overprints,
-      group: last_members[groups.find(index)],
-    }
-  })
-}
-
 // What one patch has at a pixel. If it doesn't reach the pixel, but has some of its ring, `paint`
 // is from its nearest point.
 data Touch { center: Vec2<F64>, paint: Pixel, reaches: Bool, points: Ring }
@@ -44,7 +15,7 @@ pub fn Coat.new(band: Band) -> Coat {
   Coat { window: band.window, touches: List<Touch?>.filled(band.pixel_count(), none) }
 }
 
-pub fn Coat.paint(edit self, piece: Piece, layer: Size) {
+pub fn Coat.paint(edit self, piece: Piece, patch_index: Size) {
   claim @touches.size == (old @touches).size
   claim every at, before in old @touches {
     if before?.reaches == true { @touches[at]?.reaches == true }
@@ -52,7 +23,7 @@ pub fn Coat.paint(edit self, piece: Piece, layer: Size) {
 
   [a, b, c] = piece.corners
   (window, reach) = (@window, reach_of(piece))
-  window.for_each_pixel(piece, layer, max(reach, ring.radius), (target, paint) => {
+  window.for_each_pixel(piece, patch_index, max(reach, ring.radius), (target, paint) => {
     invariant @touches.size == (old @touches).size and every at, before in old @touches {
       if before?.reaches == true { @touches[at]?.reaches == true }
     }
@@ -78,8 +49,8 @@ fn Touch.merge(edit self, other: Touch) {
   @points |= other.points
 }
 
-// The sum of the patches that overprint a pixel, and the position of the last of them.
-pub data Added { inks: Coverage, last_layer: Size }
+// The sum of the patches that overprint a pixel, and the index of the last of them.
+pub data Added { inks: Coverage, last_patch: Size }
 
 // The pixel stands for `points`. Those are in every patch that lies on it, and in no overprinting
 // one that was left off. It's `at_border` if one of those that lie on it has only part of its ring.
@@ -95,58 +66,67 @@ data Stack {
 pub fn Band.added(self, at: Size) -> Added? { (try @stacks.get(at)).added }
 
 // Leaves the coat empty, for the next patch.
-pub fn Band.lay(edit self, edit coat: Coat, layers: [Layer]) {
+pub fn Band.lay(edit self, edit coat: Coat, patches: [InkedPatch]) {
   require coat.touches.size == @pixels.size
-  claim @has_laid(old self, old coat, coat, layers)
+  claim @has_laid(old self, old coat, coat, patches)
   claim every at in (old coat).touched { coat.touches.get(at) is some(none) }
 
   @stacks.grow_to(@pixels.size, Stack {})
   for at in coat.touched {
     touch = coat.touches[at].take() else panic("a touched pixel has a touch")
-    @stacks[at].lay(edit @pixels[at], touch, layers)
+    @stacks[at].lay(edit @pixels[at], touch, patches)
   }
 
   coat.touched.clear()
 }
 
 // `base` is the paint that's beneath all that's added.
-fn Stack.lay(edit self, edit base: Pixel, touch: Touch, layers: [Layer]) {
+fn Stack.lay(edit self, edit base: Pixel, touch: Touch, patches: [InkedPatch]) {
   require touch.paint.is_painted()
-  claim is_laid(Pile { base: old base, stack: old self }, touch, Pile { base, stack: self }, layers)
+  claim is_laid(
+    Pile { base: old base, stack: old self },
+    touch,
+    Pile { base, stack: self },
+    patches,
+  )
 
   paint = touch.paint
-  layer = layers[paint.layer]
-  gives_way = base.gives_way_to(layer, layers)
-  if not layer.overprints and touch.is_close() {
+  patch = patches[paint.patch_index]
+  gives_way = base.gives_way_to(patch, patches)
+  if not patch.overprints and touch.is_close() {
     (base, self) = (paint, Stack {})
-    @keep_to(touch, layers)
-  } else if layer.overprints and @accepts(base, touch, layers) {
+    @keep_to(touch, patches)
+  } else if patch.overprints and @accepts(base, touch, patches) {
     if gives_way { base.gap = F32.infinity() }
-    own = touch.inks(layer, @place)
-    @added = Added { inks: ink.overprint(@added?.inks else ink.bare, own), last_layer: paint.layer }
-    @keep_to(touch, layers)
+    own = touch.inks(patch, @place)
+    @added = Added {
+      inks: ink.overprint(@added?.inks else ink.bare, own),
+      last_patch: paint.patch_index,
+    }
+
+    @keep_to(touch, patches)
   } else {
-    if layer.overprints and touch.is_near() {
+    if patch.overprints and touch.is_near() {
       @points &= ~touch.points
-      @visits.note(touch.visit(is_laid: false), layers)
+      @visits.note(touch.visit(is_laid: false), patches)
     }
 
     // Spread paint only goes where there's nothing nearer, and isn't added to anything.
     is_spread = touch.reaches and not paint.is_close()
-    may_replace = not layer.overprints or not base.is_painted() or gives_way
+    may_replace = not patch.overprints or not base.is_painted() or gives_way
     if is_spread and may_replace and @added is none and paint.covers(base) { base = paint }
   }
 }
 
-fn Stack.keep_to(edit self, touch: Touch, layers: [Layer]) {
-  layer = layers[touch.paint.layer]
-  @visits.note(touch.visit(is_laid: true), layers)
+fn Stack.keep_to(edit self, touch: Touch, patches: [InkedPatch]) {
+  patch = patches[touch.paint.patch_index]
+  @visits.note(touch.visit(is_laid: true), patches)
   @points = if @points == 0 { touch.points } else { @points & touch.points }
   if touch.points != ring.whole { @at_border = true }
-  if @place is none and layer.is_blend {
+  if @place is none and patch.is_blend {
     // All of a collapsed edge is at one place, so this stays a step inside the border.
     step = 1 / F64(ink.steps)
-    @place = layer.shape.at(touch.paint.uv.to_f64().map(t => t.clamp(step, 1 - step)))
+    @place = patch.shape.at(touch.paint.uv.to_f64().map(t => t.clamp(step, 1 - step)))
   }
 }
 
@@ -155,45 +135,45 @@ const most_drift = fine_reach + quality.flatness
 
 // What a patch adds. Each patch's spot is off in its own way, so two blends that make an even sum
 // would come out uneven. A later blend is therefore read at the very place of the first.
-fn Touch.inks(self, layer: Layer, place: Vec2<F64>?) -> Coverage {
+fn Touch.inks(self, patch: InkedPatch, place: Vec2<F64>?) -> Coverage {
   claim never panics
   claim terminates
-  claim if place is none or not layer.is_blend {
-    result == ink.blend(layer.corners, Spot.nearest(@paint.uv.to_f64()))
+  claim if place is none or not patch.is_blend {
+    result == ink.blend(patch.corners, Spot.nearest(@paint.uv.to_f64()))
   }
 
   claim any spot: Spot {
-    every i in 0..ink.max_inks { ink.is_within_margin(result[i], layer.corners, spot, i) }
+    every i in 0..ink.max_inks { ink.is_within_margin(result[i], patch.corners, spot, i) }
   }
 
   own = @paint.uv.to_f64()
-  if place is some(first) and layer.is_blend {
+  if place is some(first) and patch.is_blend {
     // They're only further apart if a piece is coarse, and then each keeps to its triangles.
-    is_near = (layer.shape.at(own) - first).length() <= 2 * most_drift
-    uv = (if is_near { layer.shape.find(first, own) } else { none }) else own
+    is_near = (patch.shape.at(own) - first).length() <= 2 * most_drift
+    uv = (if is_near { patch.shape.find(first, own) } else { none }) else own
 
     // The place may be beside this patch, and in a sheared one that leads far along the border.
-    drift = (layer.shape.at(uv.map(t => t.clamp(0, 1))) - @center).length()
+    drift = (patch.shape.at(uv.map(t => t.clamp(0, 1))) - @center).length()
     spot = Spot.nearest(if drift <= most_drift { uv } else { own })
-    return ink.blend_short(layer.corners, spot, uv)
+    return ink.blend_short(patch.corners, spot, uv)
   }
 
-  ink.blend(layer.corners, Spot.nearest(own))
+  ink.blend(patch.corners, Spot.nearest(own))
 }
 
 fn Touch.is_close(self) -> Bool { @reaches and @paint.is_close() }
 fn Touch.is_near(self) -> Bool { @is_close() or @points != 0 }
 
 fn Touch.visit(self, is_laid: Bool) -> Visit {
-  Visit { layer: @paint.layer, uv: @paint.uv, points: @points, is_laid }
+  Visit { patch_index: @paint.patch_index, uv: @paint.uv, points: @points, is_laid }
 }
 
 // Whether an overprinting patch lies on the earlier ones here, and not just beside them.
-fn Stack.accepts(self, base: Pixel, touch: Touch, layers: [Layer]) -> Bool {
+fn Stack.accepts(self, base: Pixel, touch: Touch, patches: [InkedPatch]) -> Bool {
   if not touch.is_near() { return false }
   visit = touch.visit(is_laid: true)
-  @visits.call_for(visit, layers)
-    or (@has_room(base, touch) and not @visits.rule_out(visit, layers))
+  @visits.call_for(visit, patches)
+    or (@has_room(base, touch) and not @visits.rule_out(visit, patches))
 }
 
 // The same, as far as the ring can tell.
@@ -215,8 +195,8 @@ fn Stack.has_room(self, base: Pixel, touch: Touch) -> Bool {
 
 // What a coarse patch spreads past a shared edge isn't beneath its neighbor. Added to that, it
 // would be a broad, dark seam. But elsewhere it stands for the true patch, and has to stay.
-fn Pixel.gives_way_to(self, layer: Layer, layers: [Layer]) -> Bool {
-  @is_painted() and not @is_close() and layers[@layer].group == layer.group
+fn Pixel.gives_way_to(self, patch: InkedPatch, patches: [InkedPatch]) -> Bool {
+  @is_painted() and not @is_close() and patches[@patch_index].group == patch.group
 }
 
 // The rest is for claims. This is all that a pixel's percentages come from.
@@ -228,29 +208,29 @@ spec fn Band.pile(self, at: Size) -> Pile {
   Pile { base: @pixels[at], stack: @stacks.get(at) else Stack {} }
 }
 
-pub spec fn Band.amount(self, at: Size, layers: [Layer], i: InkIndex) -> Int {
-  if at < @pixels.size { @pile(at).amount(layers, i) } else { 0 }
+pub spec fn Band.amount(self, at: Size, patches: [InkedPatch], i: InkIndex) -> Int {
+  if at < @pixels.size { @pile(at).amount(patches, i) } else { 0 }
 }
 
-spec fn Pile.amount(self, layers: [Layer], i: InkIndex) -> Int {
-  beneath = if @base.gap < F32.infinity() { @base.amount(layers, i) } else { 0 }
+spec fn Pile.amount(self, patches: [InkedPatch], i: InkIndex) -> Int {
+  beneath = if @base.gap < F32.infinity() { @base.amount(patches, i) } else { 0 }
   if @stack.added is some(added) { min(beneath + added.inks[i], ink.solid) } else { beneath }
 }
 
-spec fn Pixel.amount(self, layers: [Layer], i: InkIndex) -> Int {
-  layer = layers.get(@layer) else return 0
-  ink.blend(layer.corners, Spot.nearest(@uv.to_f64()))[i]
+spec fn Pixel.amount(self, patches: [InkedPatch], i: InkIndex) -> Int {
+  patch = patches.get(@patch_index) else return 0
+  ink.blend(patch.corners, Spot.nearest(@uv.to_f64()))[i]
 }
 
 // Each touch that's gone from the coat was laid on its pixel, once, and no other pixel has changed.
-spec fn Band.has_laid(self, before: Band, coat: Coat, left: Coat, layers: [Layer]) -> Bool {
+spec fn Band.has_laid(self, before: Band, coat: Coat, left: Coat, patches: [InkedPatch]) -> Bool {
   size = @pixels.size
   before.pixels.size == size
     and coat.touches.size == size
     and left.touches.size == size
     and every at in 0..size {
       if coat.touches[at] is some(touch) and left.touches[at] is none {
-        is_laid(before.pile(at), touch, @pile(at), layers)
+        is_laid(before.pile(at), touch, @pile(at), patches)
       } else {
         identical(@pile(at), before.pile(at)) and identical(left.touches[at], coat.touches[at])
       }
@@ -259,26 +239,26 @@ spec fn Band.has_laid(self, before: Band, coat: Coat, left: Coat, layers: [Layer
 
 // What laying a patch may do to a pixel. One that has the pixel's whole ring always counts, unless
 // a patch that's joined to it is there already.
-spec fn is_laid(before: Pile, touch: Touch, after: Pile, layers: [Layer]) -> Bool {
-  layer = layers.get(touch.paint.layer) else return false
+spec fn is_laid(before: Pile, touch: Touch, after: Pile, patches: [InkedPatch]) -> Bool {
+  patch = patches.get(touch.paint.patch_index) else return false
   if before.is_painted() and not after.is_painted() { return false }
 
   is_close = touch.reaches and touch.paint.gap <= F32(fine_reach)
-  if not layer.overprints {
+  if not patch.overprints {
     return if is_close { after.shows(touch.paint, none) }
   }
 
-  if before.has_spread_paint_of(layer.group, layers) { return true }
+  if before.has_spread_paint_of(patch.group, patches) { return true }
 
   must_count = is_close
     and touch.points == ring.whole
-    and not before.stack.visits.has_group(touch.paint.layer, layers)
+    and not before.stack.visits.has_group(touch.paint.patch_index, patches)
 
   // Spread paint is laid by itself, on the paper.
   place = if after.stack.added is none { none } else { before.stack.place }
-  is_added = after.last_layer() == touch.paint.layer and every i in 0..ink.max_inks {
-    after.amount(layers, i)
-      == min(before.amount(layers, i) + touch.inks(layer, place)[i], ink.solid)
+  is_added = after.last_patch() == touch.paint.patch_index and every i in 0..ink.max_inks {
+    after.amount(patches, i)
+      == min(before.amount(patches, i) + touch.inks(patch, place)[i], ink.solid)
   }
 
   is_added or (after.shows(before.base, before.stack.added) and not must_count)
@@ -289,10 +269,10 @@ spec fn Pile.shows(self, base: Pixel, added: Added?) -> Bool {
 }
 
 spec fn Pile.is_painted(self) -> Bool { @base.gap < F32.infinity() or @stack.added is not none }
-spec fn Pile.last_layer(self) -> Size { @stack.added?.last_layer else @base.layer }
+spec fn Pile.last_patch(self) -> Size { @stack.added?.last_patch else @base.patch_index }
 
-spec fn Pile.has_spread_paint_of(self, group: Size, layers: [Layer]) -> Bool {
-  F32(fine_reach) < @base.gap < F32.infinity() and layers.get(@base.layer)?.group == group
+spec fn Pile.has_spread_paint_of(self, group: Size, patches: [InkedPatch]) -> Bool {
+  F32(fine_reach) < @base.gap < F32.infinity() and patches.get(@base.patch_index)?.group == group
 }
 
 // Overprinting takes no ink away, and an ink that the patch has at 0 stays just as it was.
@@ -300,17 +280,17 @@ pub proof fn overprinting_keeps_ink(
   before: Pile,
   touch: Touch,
   after: Pile,
-  layers: [Layer],
+  patches: [InkedPatch],
   i: InkIndex,
 ) {
-  require touch.paint.layer < layers.size, is_laid(before, touch, after, layers)
+  require touch.paint.patch_index < patches.size, is_laid(before, touch, after, patches)
 
-  spec layer = layers[touch.paint.layer]
+  spec patch = patches[touch.paint.patch_index]
 
-  require layer.overprints, not before.has_spread_paint_of(layer.group, layers)
+  require patch.overprints, not before.has_spread_paint_of(patch.group, patches)
 
-  claim before.amount(layers, i) <= after.amount(layers, i) <= ink.solid
-  claim if layer.corners.all(mix => mix[i] == 0) {
-    after.amount(layers, i) == before.amount(layers, i)
+  claim before.amount(patches, i) <= after.amount(patches, i) <= ink.solid
+  claim if patch.corners.all(mix => mix[i] == 0) {
+    after.amount(patches, i) == before.amount(patches, i)
   }
 }

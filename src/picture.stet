@@ -2,6 +2,7 @@
 import parallel
 import ./band { Band, Coat }
 import ./ink { Palette }
+import ./inked_patch
 import ./mesh { Color, Mesh, Nanometers, Patch }
 import ./pieces { Piece, Receiver, Splitter }
 import ./press { Excess, Press, View }
@@ -57,8 +58,8 @@ pub fn Picture.new(artwork: Artwork, dpi: Dpi, max_depth: Depth) -> Picture {
 
 fn press_for(artwork: Artwork, pixels_per_nanometer: F64) -> Press? {
   if artwork.inks.is_empty() { return none }
-  layers = band.layers_of(artwork.mesh.patches, pixels_per_nanometer)
-  Press { paper: artwork.page.paper, palette: Palette(artwork.inks), layers }
+  patches = inked_patch.from_patches(artwork.mesh.patches, pixels_per_nanometer)
+  Press { paper: artwork.page.paper, palette: Palette(artwork.inks), patches }
 }
 
 fn splitters_for(mesh: Mesh, settings: Settings) -> List<Splitter> {
@@ -110,7 +111,7 @@ fn pixels_in(length: Nanometers, dpi: Dpi) -> Int {
   (length * dpi + nanometers_per_inch / 2) / nanometers_per_inch
 }
 
-// `coarse_patches` has the positions of the patches that the depth limit left coarse somewhere in
+// `coarse_patches` has the indexes of the patches that the depth limit left coarse somewhere in
 // the picture, and `excess` is none unless a pixel is over the ink limit.
 pub data Findings { coarse_patches: List<Int> = [], excess: Excess? = none }
 
@@ -150,12 +151,12 @@ fn Picture.paint_rows(self, top: Size, bottom: Size) -> (Band, List<Int>) {
   window = band.window
   least_reach = if @has_overprints { ring.radius } else { 0 }
   for index, patch in @patches {
-    var painter = Painter { band, coat, layer: index }
+    var painter = Painter { band, coat, patch_index: index }
     patch.send_pieces(piece => window.is_near(piece, least_reach), edit painter)
     if painter.saw_coarse_piece { coarse_patches.push(index) }
     band = take painter.band
     coat = take painter.coat
-    if edit coat is some(own) and @press is some(press) { band.lay(edit own, press.layers) }
+    if edit coat is some(own) and @press is some(press) { band.lay(edit own, press.patches) }
   }
 
   (band, coarse_patches)
@@ -165,7 +166,7 @@ fn Picture.paint_rows(self, top: Size, bottom: Size) -> (Band, List<Int>) {
 type Painter {
   band: Band,
   coat: Coat?,
-  layer: Size,
+  patch_index: Size,
   saw_coarse_piece: Bool = false,
   pieces: ProofOnly<List<Piece>> = proof_only([]),
 }
@@ -174,7 +175,12 @@ Painter is Receiver {
   spec fn received(self) -> [Piece] { @pieces }
 
   fn receive(edit self, piece: Piece) {
-    if edit @coat is some(coat) { coat.paint(piece, @layer) } else { @band.paint(piece, @layer) }
+    if edit @coat is some(coat) {
+      coat.paint(piece, @patch_index)
+    } else {
+      @band.paint(piece, @patch_index)
+    }
+
     if not piece.is_fine() { @saw_coarse_piece = true }
     @pieces = proof_only(@pieces + [piece])
   }

@@ -292,7 +292,7 @@ test "marked pixels are summed up over all the bands, and the earliest patch is 
   page = Page { width: 400_000, height: 220_000_000, paper: 0xffffff }
   artwork = Artwork { page, inks: [Ink { name: "black", color: 0 }], mesh: Mesh(tiles) }
   expect Picture(artwork, 254, 24).write_ppm(_ => {}, View { ink_limit: 50 }).excess
-    == Excess { pixels: 4 * (10 + 10 + 50), highest: 90 * ink.one_percent, first_layer: 1 }
+    == Excess { pixels: 4 * (10 + 10 + 50), highest: 90 * ink.one_percent, first_patch: 1 }
 }
 
 fn tangle_or_grid(edit rng: random.Rng) -> List<Patch> {
@@ -611,7 +611,7 @@ test "sums aren't rounded, for a plate or for the ink limit" {
     inked_row(List.filled_by(10, i => Patch { ..inked_tile(-i, 1, 15, 1000), overprints: true }), 1)
   expect page.render_rows(0, 1, View { plate: 0 }).bytes == [251; 3]
   expect page.render_rows(0, 1, View { ink_limit: 101 }).excess
-    == Excess { pixels: 1, highest: 1015 * ink.one_percent / 10, first_layer: 9 }
+    == Excess { pixels: 1, highest: 1015 * ink.one_percent / 10, first_patch: 9 }
 }
 
 test "with overprinting, the picture doesn't depend on where its bands begin" {

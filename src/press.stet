@@ -1,7 +1,8 @@
 // Turns a painted band into the proof or a plate, and marks the pixels that have too much ink. The
 // band was painted without knowing what would be asked for, so all of these are in register.
-import ./band { Band, Layer }
+import ./band { Band }
 import ./ink { Coverage, InkIndex, Limit, Palette, Total }
+import ./inked_patch { InkedPatch }
 import ./mesh { Color }
 
 const mark: [u8; 3] = [0, 255, 0]
@@ -13,33 +14,33 @@ fn View.marks(self, coverage: Coverage) -> Bool {
   @ink_limit is some(limit) and ink.is_over(coverage, limit)
 }
 
-// Sums up some marked pixels. `first_layer` is the position of the earliest patch that has one.
-pub data Excess { pixels: Size, highest: Total, first_layer: Size }
+// Sums up some marked pixels. `first_patch` is the index of the earliest patch that has one.
+pub data Excess { pixels: Size, highest: Total, first_patch: Size }
 
 pub fn Excess.plus(self, other: Excess?) -> Excess {
   more = other else return self
   Excess {
     pixels: @pixels + more.pixels,
     highest: max(@highest, more.highest),
-    first_layer: min(@first_layer, more.first_layer),
+    first_patch: min(@first_patch, more.first_patch),
   }
 }
 
-pub data Press { paper: Color, palette: Palette, layers: List<Layer> }
+pub data Press { paper: Color, palette: Palette, patches: List<InkedPatch> }
 
-// A pixel's percentages, and the position of the last patch that lies on it.
+// A pixel's percentages, and the index of the last patch that lies on it.
 fn Press.inks(self, band: Band, at: Size) -> (Coverage, Size?) {
-  claim every i in 0..ink.max_inks { result.0[i] == band.amount(at, @layers, i) }
+  claim every i in 0..ink.max_inks { result.0[i] == band.amount(at, @patches, i) }
 
   source = band.source(at)
   base = if source is some(shown) {
-    ink.blend(@layers[shown.layer].corners, ink.Spot.nearest(shown.uv))
+    ink.blend(@patches[shown.patch_index].corners, ink.Spot.nearest(shown.uv))
   } else {
     ink.bare
   }
 
-  added = band.added(at) else return (base, source?.layer)
-  (ink.overprint(base, added.inks), added.last_layer)
+  added = band.added(at) else return (base, source?.patch_index)
+  (ink.overprint(base, added.inks), added.last_patch)
 }
 
 fn Press.color(self, coverage: Coverage, plate: InkIndex?) -> [u8; 3] {
@@ -61,9 +62,9 @@ pub fn Press.print(self, band: Band, view: View) -> (List<u8>, Excess?) {
     (coverage, owner) = @inks(band, at)
     prove coverage == @coverage_at(band, at)
     prove (owner is not none and view.marks(coverage)) == @is_marked(band, view, at)
-    if owner is some(layer) and view.marks(coverage) {
+    if owner is some(index) and view.marks(coverage) {
       bytes.extend(mark)
-      excess = Excess { pixels: 1, highest: ink.total(coverage), first_layer: layer }.plus(excess)
+      excess = Excess { pixels: 1, highest: ink.total(coverage), first_patch: index }.plus(excess)
     } else {
       bytes.extend(@color(coverage, view.plate))
     }
@@ -79,15 +80,15 @@ spec fn Press.coverage_at(self, band: Band, at: Size) -> Coverage {
 }
 
 spec fn Press.base_at(self, band: Band, at: Size) -> Coverage {
-  if band.source(at) is some(shown) and @layers.get(shown.layer) is some(layer) {
-    return ink.blend(layer.corners, ink.Spot.nearest(shown.uv))
+  if band.source(at) is some(shown) and @patches.get(shown.patch_index) is some(patch) {
+    return ink.blend(patch.corners, ink.Spot.nearest(shown.uv))
   }
 
   [0; ink.max_inks]
 }
 
-spec fn last_layer_at(band: Band, at: Size) -> Size? {
-  band.added(at)?.last_layer else band.source(at)?.layer
+spec fn last_patch_at(band: Band, at: Size) -> Size? {
+  band.added(at)?.last_patch else band.source(at)?.patch_index
 }
 
 spec fn Press.is_marked(self, band: Band, view: View, at: Size) -> Bool {
@@ -118,15 +119,15 @@ spec fn Press.sums_up(self, excess: Excess?, band: Band, view: View, count: Size
     and (every at in 0..count {
       if @is_marked(band, view, at) {
         @coverage_at(band, at).sum() <= found.highest
-          and last_layer_at(band, at) is some(layer)
-          and layer >= found.first_layer
+          and last_patch_at(band, at) is some(index)
+          and index >= found.first_patch
       }
     })
     and (any at in 0..count {
       @is_marked(band, view, at) and @coverage_at(band, at).sum() == found.highest
     })
     and any at in 0..count {
-      @is_marked(band, view, at) and last_layer_at(band, at) == found.first_layer
+      @is_marked(band, view, at) and last_patch_at(band, at) == found.first_patch
     }
 }
 
