@@ -53,26 +53,22 @@ pub table Difference | words: Str {
   overprinting       | "only one overprints"
 }
 
-// Says why two sides can't share an edge, if they can't.
-fn mismatch(a: Patch, i: SideIndex, b: Patch, j: SideIndex) -> Difference? {
-  claim (result == :overprinting)
-    == (a.overprints != b.overprints and difference(a.edge(i), b.edge(j)) is none)
+// Says why two sides can't share an edge, if they can't. Either may run in either direction.
+fn difference(first: Patch, i: SideIndex, second: Patch, j: SideIndex) -> Difference? {
+  claim (result is none or result == :overprinting)
+    == (first.edge(i) == second.edge(j) or first.edge(i) == second.edge(j).reversed())
+  claim if result is none { first.overprints == second.overprints }
+  claim if result == :overprinting { first.overprints != second.overprints }
+  claim (result == :endpoints) == not joins_same_places(first.edge(i), second.edge(j))
+  claim (result is none or result == :overprinting or result == :colors)
+    == takes_same_path(first.edge(i), second.edge(j))
 
-  found = difference(a.edge(i), b.edge(j))
-  if found is none and a.overprints != b.overprints { :overprinting } else { found }
-}
-
-// Says how two accounts of an edge differ, if they do. Either may run in either direction.
-fn difference(a: Edge, b: Edge) -> Difference? {
-  claim (result is none) == (a == b or a == b.reversed())
-  claim (result == :endpoints) == not joins_same_places(a, b)
-  claim (result is none or result == :colors)
-    == (path(a) == path(b) or path(a) == path(b.reversed()))
-
+  (a, b) = (first.edge(i), second.edge(j))
   back = b.reversed()
-  if a == b or a == back { return none }
   if not has_same_ends(a, b) and not has_same_ends(a, back) { return :endpoints }
-  if has_same_curve(a, b) or has_same_curve(a, back) { :colors } else { :curve }
+  if not has_same_curve(a, b) and not has_same_curve(a, back) { return :curve }
+  if a != b and a != back { return :colors }
+  if first.overprints != second.overprints { :overprinting } else { none }
 }
 
 fn has_same_ends(a: Edge, b: Edge) -> Bool {
@@ -86,6 +82,10 @@ fn has_same_curve(a: Edge, b: Edge) -> Bool {
 spec fn joins_same_places(a: Edge, b: Edge) -> Bool {
   (a.start.place, a.end.place) == (b.start.place, b.end.place)
     or (a.start.place, a.end.place) == (b.end.place, b.start.place)
+}
+
+spec fn takes_same_path(a: Edge, b: Edge) -> Bool {
+  path(a) == path(b) or path(a) == path(b.reversed())
 }
 
 spec fn path(edge: Edge) -> (Place, Place, Place, Place) {
@@ -124,7 +124,7 @@ pub spec fn is_real(conflict: Conflict, patches: [Patch]) -> Bool {
   first.patch < patches.size
     and second.patch < patches.size
     and clash(patches[first.patch], first.side, patches[second.patch], second.side)
-    and mismatch(patches[first.patch], first.side, patches[second.patch], second.side)
+    and difference(patches[first.patch], first.side, patches[second.patch], second.side)
       == conflict.difference
 }
 
@@ -217,7 +217,7 @@ fn find_conflict(patches: [Patch]) -> Conflict? {
 
       second = SideRef { patch: index, side }
       first = first_uses.get_or_insert(patch.sides[side].edge_name, second)
-      if mismatch(patches[first.patch], first.side, patch, side) is some(found) {
+      if difference(patches[first.patch], first.side, patch, side) is some(found) {
         return Conflict { first, second, difference: found }
       }
     }

@@ -38,9 +38,11 @@ test "a shared edge's ends have to agree on every ink" {
 }
 
 test "an edge that ends where it starts is matched by its handles" {
-  corner = Corner { place: Place { x: 0, y: 0 }, color: 0 }
-  start_handle = Place { x: 9, y: 0 }
-  petal = Edge { start: corner, start_handle, end_handle: Place { x: 0, y: 9 }, end: corner }
-  expect difference(petal, petal.reversed()) is none
-  expect difference(petal, Edge { ..petal, end_handle: start_handle }) == :curve
+  var petal = Patch { name: "petal", sides: per_side(_ => side(0, 0, "a")) }
+  (east, south) = (Place { x: 9, y: 0 }, Place { x: 0, y: 9 })
+  (petal.sides[0].start_handle, petal.sides[0].end_handle) = (east, south)
+  (petal.sides[1].start_handle, petal.sides[1].end_handle) = (south, east)
+  expect difference(petal, 0, petal, 1) is none
+  (petal.sides[1].start_handle, petal.sides[1].end_handle) = (east, east)
+  expect difference(petal, 0, petal, 1) == :curve
 }
