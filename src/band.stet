@@ -4,7 +4,7 @@
 // pixels within its reach, in the color of its nearest point, unless another piece of the same
 // patch is nearer. That's what paints every center inside the true mesh, and not just inside the
 // triangles.
-part overprint
+part coat, overprint, blends
 
 import shading { Rgb }
 import vectors { Vec2, Vec3 }

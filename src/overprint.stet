@@ -1,53 +1,5 @@
-// Paints a file in which some patch overprints.
-//
-// A patch's pieces overlap, at their sides and in a fold, and it must only be added once. So each
-// patch is painted by itself, as a coat, and the finished coat is then laid on the band.
+// Lays finished coats on a band, and keeps the sum of the patches that overprint each pixel.
 part of band
-
-// What one patch has at a pixel. If it doesn't reach the pixel, but has some of its ring, `paint`
-// is from its nearest point.
-data Touch { center: Vec2<F64>, paint: Pixel, reaches: Bool, points: Ring }
-
-// `touched` lists the pixels that aren't none, so that a small patch is little work.
-pub type Coat { window: Window, touches: List<Touch?>, touched: List<Size> = [] }
-
-pub fn Coat.new(band: Band) -> Coat {
-  Coat { window: band.window, touches: List<Touch?>.filled(band.pixel_count(), none) }
-}
-
-pub fn Coat.paint(edit self, piece: Piece, patch_index: Size) {
-  claim @touches.size == (old @touches).size
-  claim every at, before in old @touches {
-    if before?.reaches == true { @touches[at]?.reaches == true }
-  }
-
-  [a, b, c] = piece.corners
-  (window, reach) = (@window, reach_of(piece))
-  window.for_each_pixel(piece, patch_index, max(reach, ring.radius), (target, paint) => {
-    invariant @touches.size == (old @touches).size and every at, before in old @touches {
-      if before?.reaches == true { @touches[at]?.reaches == true }
-    }
-
-    center = target.center
-    points = ring.in_triangle(a.point.at - center, b.point.at - center, c.point.at - center)
-    touch = Touch { center, paint, reaches: target.gap <= reach, points }
-    if edit @touches[target.at] is some(earlier) {
-      earlier.merge(touch)
-    } else {
-      @touches[target.at] = touch
-      @touched.push(target.at)
-    }
-  })
-}
-
-// It keeps the paint that a band would.
-fn Touch.merge(edit self, other: Touch) {
-  claim @reaches == (old @reaches or other.reaches)
-
-  is_better = if other.reaches == @reaches { other.paint.covers(@paint) } else { other.reaches }
-  if is_better { (@paint, @reaches) = (other.paint, other.reaches) }
-  @points |= other.points
-}
 
 // The sum of the patches that overprint a pixel, and the index of the last of them.
 pub data Added { inks: Coverage, last_patch: Size }
@@ -123,45 +75,9 @@ fn Stack.keep_to(edit self, touch: Touch, patches: [InkedPatch]) {
   @visits.note(touch.visit(is_laid: true), patches)
   @points = if @points == 0 { touch.points } else { @points & touch.points }
   if touch.points != ring.whole { @at_border = true }
-  if @place is none and patch.is_blend {
-    // All of a collapsed edge is at one place, so this stays a step inside the border.
-    step = 1 / F64(ink.steps)
-    @place = patch.shape.at(touch.paint.uv.to_f64().map(t => t.clamp(step, 1 - step)))
-  }
+  if @place is none and patch.is_blend { @place = touch.place(patch) }
 }
 
-// How far from a pixel's center its spot may truly be: a fine piece's reach, and its flatness.
-const most_drift = fine_reach + quality.flatness
-
-// What a patch adds. Each patch's spot is off in its own way, so two blends that make an even sum
-// would come out uneven. A later blend is therefore read at the very place of the first.
-fn Touch.inks(self, patch: InkedPatch, place: Vec2<F64>?) -> Coverage {
-  claim never panics
-  claim terminates
-  claim if place is none or not patch.is_blend {
-    result == ink.blend(patch.corners, Spot.nearest(@paint.uv.to_f64()))
-  }
-
-  claim any spot: Spot {
-    every i in 0..ink.max_inks { ink.is_within_margin(result[i], patch.corners, spot, i) }
-  }
-
-  own = @paint.uv.to_f64()
-  if place is some(first) and patch.is_blend {
-    // They're only further apart if a piece is coarse, and then each keeps to its triangles.
-    is_near = (patch.shape.at(own) - first).length() <= 2 * most_drift
-    uv = (if is_near { patch.shape.find(first, own) } else { none }) else own
-
-    // The place may be beside this patch, and in a sheared one that leads far along the border.
-    drift = (patch.shape.at(uv.map(t => t.clamp(0, 1))) - @center).length()
-    spot = Spot.nearest(if drift <= most_drift { uv } else { own })
-    return ink.blend_short(patch.corners, spot, uv)
-  }
-
-  ink.blend(patch.corners, Spot.nearest(own))
-}
-
-fn Touch.is_close(self) -> Bool { @reaches and @paint.is_close() }
 fn Touch.is_near(self) -> Bool { @is_close() or @points != 0 }
 
 fn Touch.visit(self, is_laid: Bool) -> Visit {
