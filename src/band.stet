@@ -4,7 +4,7 @@
 // pixels within its reach, in the color of its nearest point, unless another piece of the same
 // patch is nearer. That's what paints every center inside the true mesh, and not just inside the
 // triangles.
-part coat, overprint, blends
+part coat, overprint, verdict, blends
 
 import shading { Rgb }
 import vectors { Vec2, Vec3 }
@@ -14,6 +14,7 @@ import ./mesh { Color }
 import ./pieces { Piece }
 import ./quality
 import ./ring { Ring }
+import ./shape { Part }
 import ./surface { Uv }
 import ./visits { Visit, Visits }
 

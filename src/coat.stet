@@ -11,6 +11,9 @@ data Touch { center: Vec2<F64>, paint: Pixel, reaches: Bool, points: Ring }
 
 fn Touch.is_close(self) -> Bool { @reaches and @paint.is_close() }
 
+// It paints the pixel, but fits between the points of the ring.
+fn Touch.is_too_thin_for_ring(self) -> Bool { @is_close() and @points == ring.empty }
+
 // `touched` lists the pixels that aren't none, so that a small patch is little work.
 pub type Coat { window: Window, touches: List<Touch?>, touched: List<Size> = [] }
 

@@ -1,19 +1,12 @@
 // Lays finished coats on a band, and keeps the sum of the patches that overprint each pixel.
+// What each touch of a coat does there is decided in verdict.stet.
 part of band
 
 // The sum of the patches that overprint a pixel, and the index of the last of them.
 pub data Added { inks: Coverage, last_patch: Size }
 
-// The pixel stands for `points`. Those are in every patch that lies on it, and in no overprinting
-// one that was left off. It's `at_border` if one of those that lie on it has only part of its ring.
-// `place` is where the spot of the first blend among them truly is.
-data Stack {
-  added: Added? = none,
-  points: Ring = ring.whole,
-  at_border: Bool = false,
-  place: Vec2<F64>? = none,
-  visits: Visits = Visits {},
-}
+// `place` is where the spot of the first blend on the pixel truly is.
+data Stack { added: Added? = none, place: Vec2<F64>? = none, visits: Visits = Visits() }
 
 pub fn Band.added(self, at: Size) -> Added? { (try @stacks.get(at)).added }
 
@@ -44,75 +37,27 @@ fn Stack.lay(edit self, edit base: Pixel, touch: Touch, patches: [InkedPatch]) {
 
   paint = touch.paint
   patch = patches[paint.patch_index]
-  gives_way = base.gives_way_to(patch, patches)
-  if not patch.overprints and touch.is_close() {
-    (base, self) = (paint, Stack {})
-    @keep_to(touch, patches)
-  } else if patch.overprints and @accepts(base, touch, patches) {
-    if gives_way { base.gap = F32.infinity() }
-    own = touch.inks(patch, @place)
-    @added = Added {
-      inks: ink.overprint(@added?.inks else ink.bare, own),
-      last_patch: paint.patch_index,
+  verdict = @judge(base, touch, patches)
+  match verdict {
+    :replaces => (base, self) = (paint, Stack {})
+    :added => {
+      if base.gives_way_to(patch, patches) { base.gap = F32.infinity() }
+      inks = ink.overprint(@added?.inks else ink.bare, touch.inks(patch, @place))
+      @added = Added { inks, last_patch: paint.patch_index }
     }
-
-    @keep_to(touch, patches)
-  } else {
-    if patch.overprints and touch.is_near() {
-      @points &= ~touch.points
-      @visits.note(touch.visit(is_laid: false), patches)
-    }
-
-    // Spread paint only goes where there's nothing nearer, and isn't added to anything.
-    is_spread = touch.reaches and not paint.is_close()
-    may_replace = not patch.overprints or not base.is_painted() or gives_way
-    if is_spread and may_replace and @added is none and paint.covers(base) { base = paint }
-  }
-}
-
-fn Stack.keep_to(edit self, touch: Touch, patches: [InkedPatch]) {
-  patch = patches[touch.paint.patch_index]
-  @visits.note(touch.visit(is_laid: true), patches)
-  @points = if @points == 0 { touch.points } else { @points & touch.points }
-  if touch.points != ring.whole { @at_border = true }
-  if @place is none and patch.is_blend { @place = touch.place(patch) }
-}
-
-fn Touch.is_near(self) -> Bool { @is_close() or @points != 0 }
-
-fn Touch.visit(self, is_laid: Bool) -> Visit {
-  Visit { patch_index: @paint.patch_index, uv: @paint.uv, points: @points, is_laid }
-}
-
-// Whether an overprinting patch lies on the earlier ones here, and not just beside them.
-fn Stack.accepts(self, base: Pixel, touch: Touch, patches: [InkedPatch]) -> Bool {
-  if not touch.is_near() { return false }
-  visit = touch.visit(is_laid: true)
-  @visits.call_for(visit, patches)
-    or (@has_room(base, touch) and not @visits.rule_out(visit, patches))
-}
-
-// The same, as far as the ring can tell.
-fn Stack.has_room(self, base: Pixel, touch: Touch) -> Bool {
-  // If it's only where an earlier one was left off, that one's neighbor would find no points left.
-  if not @at_border {
-    is_crowded_out = @points != 0 and touch.points != 0 and (touch.points & @points) == 0
-    return touch.is_close() and not (is_crowded_out and (base.is_painted() or @added is not none))
+    :left_off | :misses => if @takes_spread_paint(base, touch, patches) { base = paint }
   }
 
-  // The last patch was too thin to have a point of its own.
-  if @points == 0 { return touch.is_close() }
+  if verdict is :misses { return }
+  visit = Visit {
+    patch_index: paint.patch_index,
+    uv: paint.uv,
+    points: touch.points,
+    is_laid: verdict is not :left_off,
+  }
 
-  // If this patch is left off for being beside them, its neighbor has to be added, even from a
-  // little further away. Otherwise there'd be a gap where one seam runs along another.
-  ring.has_middle(touch.points, @points)
-    or (touch.is_close() and ring.overlaps(touch.points, @points))
-}
-
-// What a coarse patch spreads past a shared edge isn't beneath its neighbor. Added to that, it
-// would be a broad, dark seam. But elsewhere it stands for the true patch, and has to stay.
-fn Pixel.gives_way_to(self, patch: InkedPatch, patches: [InkedPatch]) -> Bool {
-  @is_painted() and not @is_close() and patches[@patch_index].group == patch.group
+  @visits.note(visit, patches)
+  if visit.is_laid and @place is none and patch.is_blend { @place = touch.place(patch) }
 }
 
 // The rest is for claims. This is all that a pixel's percentages come from.

@@ -9,6 +9,7 @@ import vectors { Vec2 }
 // One bit for each point, in order around the ring.
 pub type Ring = u32
 pub const whole: Ring = 0xffff_ffff
+pub const empty: Ring = 0
 const point_count = 32
 
 // In pixels. A patch that paints a pixel from a tenth away still has a quarter of its ring, and
@@ -39,10 +40,10 @@ pub fn in_triangle(a: Vec2<F64>, b: Vec2<F64>, c: Vec2<F64>) -> Ring {
 fn beside(from: Vec2<F64>, to: Vec2<F64>) -> Ring {
   (area, side) = (from.cross(to), to - from)
   if area * area > radius * radius * side.length_squared() {
-    return if area > 0 { whole } else { 0 }
+    return if area > 0 { whole } else { empty }
   }
 
-  var points: Ring = 0
+  var points = empty
   for i, offset in offsets {
     if area + side.cross(offset) > 0 { points |= u32(1) << i }
   }
@@ -56,15 +57,15 @@ pub fn overlaps(patch: Ring, points: Ring) -> Bool { (patch & points).count_ones
 // Whether a patch has the point in the middle of the longest run of some points. Of patches that
 // fit together, just one does.
 pub fn has_middle(patch: Ring, points: Ring) -> Bool {
-  claim if patch == whole and points != 0 { result }
+  claim if patch == whole and points != empty { result }
 
   var inner = points
   for _ in 0..point_count / 2 {
     narrower = inner & inner.rotate_left(1) & inner.rotate_right(1)
-    if narrower == 0 { break }
+    if narrower == empty { break }
     inner = narrower
   }
 
   lowest = inner & (~inner +% 1)
-  (patch & lowest) != 0
+  (patch & lowest) != empty
 }

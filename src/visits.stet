@@ -1,8 +1,4 @@
-// Remembers the patches that came to a pixel, so that a later one isn't added to any that it only
-// meets.
-//
-// The triangles of a thin or a coarse patch may stick out past its border, and lie on its
-// neighbor's. The ring goes by triangles, so for such patches the true shapes have the last word.
+// What a pixel remembers of the patches that came to it, so that verdict.stet can judge the next.
 import vectors { Vec2 }
 import ./inked_patch { InkedPatch }
 import ./ring { Ring }
@@ -11,67 +7,44 @@ import ./shape { Part }
 // `is_laid` is false for an overprinting patch that was left off.
 pub data Visit { patch_index: Size, uv: Vec2<F32>, points: Ring, is_laid: Bool }
 
-fn Visit.part(self, patches: [InkedPatch]) -> Part {
+pub fn Visit.part(self, patches: [InkedPatch]) -> Part {
   Part { shape: patches[@patch_index].shape, uv: @uv.to_f64() }
 }
 
-fn Visit.is_at_border(self) -> Bool { @is_laid and @points != ring.whole }
+// The patch lies on the pixel, but has only part of its ring.
+pub fn Visit.is_at_border(self) -> Bool { @is_laid and @points != ring.whole }
 
-fn Visit.is_joined_to(self, other: Visit, patches: [InkedPatch]) -> Bool {
-  patches[@patch_index].group == patches[other.patch_index].group
+// Whether an overprinting patch after the one at `index` could need to know of this visit.
+fn Visit.matters_after(self, index: Size, patches: [InkedPatch]) -> Bool {
+  patch = patches[@patch_index]
+  @is_at_border() or (patch.overprints and patch.group > index)
 }
 
-// Of patches that aren't joined, the ring is enough to judge any but thin ones.
-fn Visit.only_meets(self, later: Visit, patches: [InkedPatch]) -> Bool {
-  (own, other) = (@part(patches), later.part(patches))
-  is_in_doubt =
-    @is_joined_to(later, patches) or (@is_at_border() and (own.is_thin() or other.is_thin()))
-  is_in_doubt and not own.overlaps(other)
-}
+// The pixel stands for `points`. Those are in every patch that lies on it, and in no overprinting
+// one that was left off. `all` drops the visits that no longer matter, so that memory doesn't grow
+// with the number of patches.
+pub type Visits { pub readonly points: Ring = ring.whole, pub readonly all: List<Visit> = [] }
 
-// Whether an overprinting patch after `patch_index` could need to know of this visit.
-fn Visit.matters_after(self, patch_index: Size, patches: [InkedPatch]) -> Bool {
-  @is_at_border()
-    or (patches[@patch_index].overprints and patches[@patch_index].group > patch_index)
-}
+pub fn Visits.new() -> Visits { Visits {} }
 
-pub data Visits { all: List<Visit> = [] }
-
-// It drops those that no longer matter, so that memory doesn't grow with the number of patches.
 pub fn Visits.note(edit self, visit: Visit, patches: [InkedPatch]) {
+  if not visit.is_laid {
+    @points &= ~visit.points
+  } else if @has_no_points() {
+    @points = visit.points
+  } else {
+    @points &= visit.points
+  }
+
   @all.retain(earlier => earlier.matters_after(visit.patch_index, patches))
   if visit.matters_after(visit.patch_index, patches) { @all.push(visit) }
 }
 
-// Whether a patch only meets one of those that lie on the pixel.
-pub fn Visits.rule_out(self, later: Visit, patches: [InkedPatch]) -> Bool {
-  @all.any(visit => visit.is_laid and visit.only_meets(later, patches))
-}
+// A patch on the pixel was too thin for the ring, or those that were left off took what remained.
+// The ring then tells nothing, until it starts again from the next patch that's laid.
+pub fn Visits.has_no_points(self) -> Bool { @points == ring.empty }
 
-// Whether a patch closes the ring, alone or with joined ones that were all left off. If it were
-// left off too, its group would have a gap.
-pub fn Visits.call_for(self, later: Visit, patches: [InkedPatch]) -> Bool {
-  claim if later.points == ring.whole and not @has_group(later.patch_index, patches) { result }
-
-  var points = later.points
-  for visit in @all {
-    if not visit.is_joined_to(later, patches) { continue }
-    if visit.is_laid { return false }
-    points |= visit.points
-  }
-
-  later.points == ring.whole or (points == ring.whole and not @is_in_slit(later, patches))
-}
-
-// Whether a thin patch on the pixel lies between those that close the ring, in too narrow a slit
-// for the ring to show.
-fn Visits.is_in_slit(self, later: Visit, patches: [InkedPatch]) -> Bool {
-  around = @all.filter(visit => visit.is_joined_to(later, patches)) + [later]
-  @all.any(laid => {
-    part = laid.part(patches)
-    laid.is_laid and part.is_thin() and not around.any(visit => visit.part(patches).holds(part))
-  })
-}
+pub fn Visits.is_at_border(self) -> Bool { @all.any(visit => visit.is_at_border()) }
 
 // A patch that's joined to this one lies on the pixel.
 pub spec fn Visits.has_group(self, patch_index: Size, patches: [InkedPatch]) -> Bool {
