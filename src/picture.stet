@@ -2,7 +2,7 @@
 import parallel
 import ./band { Band, Coat }
 import ./ink { Palette }
-import ./inked_patch
+import ./inked_patch { InkedPatch }
 import ./mesh { Color, Mesh, Nanometers, Patch }
 import ./pieces { Piece, Receiver, Splitter }
 import ./press { Excess, Press, View }
@@ -30,8 +30,18 @@ pub type Picture {
   pub readonly height: Extent,
   paper: Color,
   patches: List<Splitter>,
-  press: Press?,  // This is none for a file without inks.
-  has_overprints: Bool,
+  process: Process,
+}
+
+// How a file is rendered. One with inks needs a press, and one in which some patch overprints is
+// also painted in coats.
+type Process = colors | inks(Press) | overprinted_inks(Press)
+
+fn Process.press(self) -> read Press? {
+  match self {
+    :colors => none
+    :inks(press) | :overprinted_inks(press) => press
+  }
 }
 
 pub fn Picture.new(artwork: Artwork, dpi: Dpi, max_depth: Depth) -> Picture {
@@ -49,17 +59,18 @@ pub fn Picture.new(artwork: Artwork, dpi: Dpi, max_depth: Depth) -> Picture {
   width = Extent.of(size.width) else fail size
   height = Extent.of(size.height) else fail size
   pixels_per_nanometer = F64(dpi) / F64(nanometers_per_inch)
-  press = press_for(artwork, pixels_per_nanometer)
-  settings = Settings { pixels_per_nanometer, max_depth, palette: press?.palette }
+  process = process_for(artwork, pixels_per_nanometer)
+  settings = Settings { pixels_per_nanometer, max_depth, palette: process.press()?.palette }
   patches = splitters_for(artwork.mesh, settings)
-  has_overprints = artwork.mesh.patches.any(patch => patch.overprints)
-  Picture { width, height, paper: artwork.page.paper, patches, press, has_overprints }
+  Picture { width, height, paper: artwork.page.paper, patches, process }
 }
 
-fn press_for(artwork: Artwork, pixels_per_nanometer: F64) -> Press? {
-  if artwork.inks.is_empty() { return none }
+fn process_for(artwork: Artwork, pixels_per_nanometer: F64) -> Process {
+  if artwork.inks.is_empty() { return :colors }
   patches = inked_patch.from_patches(artwork.mesh.patches, pixels_per_nanometer)
-  Press { paper: artwork.page.paper, palette: Palette(artwork.inks), patches }
+  overprints = patches.any(patch => patch.overprints)
+  press = Press { paper: artwork.page.paper, palette: Palette(artwork.inks), patches }
+  if overprints { :overprinted_inks(press) } else { :inks(press) }
 }
 
 fn splitters_for(mesh: Mesh, settings: Settings) -> List<Splitter> {
@@ -119,7 +130,12 @@ pub fn Picture.write_ppm<E>(self, add: fn([u8]) fails E, view: View = View {}) -
   add("P6\n{@width} {@height}\n255\n")
 
   // With overprinting, a pixel takes about eight times the memory.
-  band_pixels = if @has_overprints { max(max_band_pixels / 8, @width) } else { max_band_pixels }
+  band_pixels = if @process is :overprinted_inks(_) {
+    max(max_band_pixels / 8, @width)
+  } else {
+    max_band_pixels
+  }
+
   band_rows = min(band_pixels / @width, max_band_rows)
   tops = List.filled_by(@height.ceil_div(band_rows), index => index * band_rows)
   var coarse_patches = Set<Int>(), excess: Excess? = none
@@ -138,7 +154,7 @@ type Rows { bytes: List<u8>, coarse_patches: List<Int>, excess: Excess? = none }
 
 fn Picture.render_rows(self, top: Size, bottom: Size, view: View = View {}) -> Rows {
   (band, coarse_patches) = @paint_rows(top, bottom)
-  press = @press else return Rows { bytes: band.to_bytes(), coarse_patches }
+  press = @process.press() else return Rows { bytes: band.to_bytes(), coarse_patches }
   (bytes, excess) = press.print(band, view)
   Rows { bytes, coarse_patches, excess }
 }
@@ -147,25 +163,32 @@ fn Picture.render_rows(self, top: Size, bottom: Size, view: View = View {}) -> R
 // comes from the same spots of the same patches.
 fn Picture.paint_rows(self, top: Size, bottom: Size) -> (Band, List<Int>) {
   var band = Band(@width, top, bottom, @paper), coarse_patches = List<Int>()
-  var coat: Coat? = if @has_overprints { Coat(band) } else { none }
+  var coating: Coating? = none, least_reach = 0.0
+  if @process is :overprinted_inks(press) {
+    coating = Coating { coat: Coat(band), patches: press.patches }
+    least_reach = ring.radius
+  }
+
   window = band.window
-  least_reach = if @has_overprints { ring.radius } else { 0 }
   for index, patch in @patches {
-    var painter = Painter { band, coat, patch_index: index }
+    var painter = Painter { band, coating, patch_index: index }
     patch.send_pieces(piece => window.is_near(piece, least_reach), edit painter)
     if painter.saw_coarse_piece { coarse_patches.push(index) }
     band = take painter.band
-    coat = take painter.coat
-    if edit coat is some(own) and @press is some(press) { band.lay(edit own, press.patches) }
+    coating = take painter.coating
+    if edit coating is some(own) { band.lay(edit own.coat, own.patches) }
   }
 
   (band, coarse_patches)
 }
 
+// A coat, and what it takes to lay it.
+type Coating { coat: Coat, patches: [InkedPatch] }
+
 // Paints one patch's pieces on a band, or on the coat if there is one.
 type Painter {
   band: Band,
-  coat: Coat?,
+  coating: Coating?,
   patch_index: Size,
   saw_coarse_piece: Bool = false,
   pieces: ProofOnly<List<Piece>> = proof_only([]),
@@ -175,8 +198,8 @@ Painter is Receiver {
   spec fn received(self) -> [Piece] { @pieces }
 
   fn receive(edit self, piece: Piece) {
-    if edit @coat is some(coat) {
-      coat.paint(piece, @patch_index)
+    if edit @coating is some(own) {
+      own.coat.paint(piece, @patch_index)
     } else {
       @band.paint(piece, @patch_index)
     }
