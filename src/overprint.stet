@@ -25,8 +25,9 @@ pub fn Band.lay(edit self, edit coat: Coat, patches: [InkedPatch]) {
   coat.touched.clear()
 }
 
-// `base` is the paint that's beneath all that's added.
-fn Stack.lay(edit self, edit base: Pixel, touch: Touch, patches: [InkedPatch]) {
+// `base` is the paint that's beneath all that's added. Without `inline`, the compiler copies the
+// whole stack in and out at each pixel, which is about 8% more work for a file with overprinting.
+inline fn Stack.lay(edit self, edit base: Pixel, touch: Touch, patches: [InkedPatch]) {
   require touch.paint.is_painted()
   claim is_laid(
     Pile { base: old base, stack: old self },
@@ -37,7 +38,8 @@ fn Stack.lay(edit self, edit base: Pixel, touch: Touch, patches: [InkedPatch]) {
 
   paint = touch.paint
   patch = patches[paint.patch_index]
-  verdict = @judge(base, touch, patches)
+  is_bare = not base.is_painted() and @added is none
+  verdict = touch.judge(@visits, is_bare, patches)
   match verdict {
     :replaces => (base, self) = (paint, Stack {})
     :added => {

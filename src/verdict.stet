@@ -2,7 +2,7 @@
 //
 // The hard part is to tell an overprinting patch that lies on the earlier ones from one that only
 // meets them. Adding that would leave a dark line, while leaving off too many would leave a gap.
-// `Stack.judge` has the rules in order, and the questions that they ask follow in the same order.
+// `Touch.judge` has the rules in order, and the questions that they ask follow in the same order.
 part of band
 
 type Verdict =
@@ -11,33 +11,32 @@ type Verdict =
   | left_off  // It overprints, but only meets what's there. The pixel remembers it.
   | misses    // It's too far from the pixel's center to count.
 
-// The first rule that applies wins. `base` is the paint that's beneath all that's added. After
+// The first rule that applies wins. The pixel `is_bare` if there's only paper on it so far. After
 // `left_off` or `misses`, there's one more question, which is `Stack.takes_spread_paint`.
-fn Stack.judge(self, base: Pixel, touch: Touch, patches: [InkedPatch]) -> Verdict {
-  claim if patches[touch.paint.patch_index].overprints
-      and touch.points == ring.whole
-      and not @visits.has_group(touch.paint.patch_index, patches) {
+fn Touch.judge(self, visits: Visits, is_bare: Bool, patches: [InkedPatch]) -> Verdict {
+  claim if patches[@paint.patch_index].overprints
+      and @points == ring.whole
+      and not visits.has_group(@paint.patch_index, patches) {
     result == :added
   }
 
   // 1. An ordinary patch covers whatever it's close to.
-  patch = patches[touch.paint.patch_index]
+  patch = patches[@paint.patch_index]
   if not patch.overprints {
-    return if touch.is_close() { :replaces } else { :misses }
+    return if @is_close() { :replaces } else { :misses }
   }
 
   // 2. An overprinting one has to be close too, or to have some of the ring.
-  if not touch.is_close() and touch.points == ring.empty { return :misses }
+  if not @is_close() and @points == ring.empty { return :misses }
 
   // 3. A group that's all around the center has to be added once, or it would have a gap.
-  if touch.completes_its_group(@visits, patches) { return :added }
+  if @completes_its_group(visits, patches) { return :added }
 
   // 4. Otherwise it's left off if the ring shows that it's beside the earlier patches,
-  is_bare = not base.is_painted() and @added is none
-  if not touch.overlaps_in_ring(@visits, is_bare) { return :left_off }
+  if not @overlaps_in_ring(visits, is_bare) { return :left_off }
 
   // 5. or if the ring could be wrong about one of them, and their true shapes only meet.
-  if @visits.all.any(earlier => touch.only_meets(earlier, patches)) { return :left_off }
+  if visits.all.any(earlier => @only_meets(earlier, patches)) { return :left_off }
 
   :added
 }
