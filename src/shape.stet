@@ -1,6 +1,9 @@
-// A patch's true shape, for what its triangles are too rough to tell. Lengths are in pixels.
+// Finds places in a patch, and whether two patches overlap, where their triangles are too rough to
+// tell. Overprinting asks this at single pixels. It knows nothing of color, and has no part in
+// splitting, which uses a Surface. Lengths are in pixels.
 import vectors { Vec2, vec2 }
 import ./curve { Curve }
+import ./ink
 import ./mesh { Patch }
 import ./surface { Surface, Uv }
 
@@ -54,20 +57,31 @@ fn Shape.slopes(self, uv: Uv) -> (Vec2<F64>, Vec2<F64>) {
 // On the border itself, a slope is 0 if an edge is collapsed or has its handle on a corner.
 fn off_border(uv: Uv) -> Uv { uv.map(t => t.clamp(0.001, 0.999)) }
 
+// From where a slope is nearly 0, a whole step of the search would go far past the place.
+const longest_step = 0.25
+
+// The search ends at a step of less than half the distance between two Spots, since inks are read
+// no finer. If it ended much sooner, a blend would be read at the wrong place, and even sums would
+// be uneven. A much smaller step may never come, because of rounding errors.
+const settled_step = 0.5 / F64(ink.steps)
+
+// It takes 4 of the longest steps to cross a patch. Near a collapsed edge, each step may then be
+// only half of the last, and it takes 23 of those to settle. With fewer, places there would be
+// missed. More would mostly add to the time that's spent on a place that can't be found.
+const most_steps = 30
+
 // Looks for the parameters of a place, by Newton's method. They're outside 0 to 1 if the place is
 // beside the patch. It finds none where the patch has no width, or if `start` is too far off.
 pub fn Shape.find(self, place: Vec2<F64>, start: Uv) -> Uv? {
   var uv = off_border(start)
-  for _ in 0..30 {
+  for _ in 0..most_steps {
     miss = place - @at(uv)
     (by_u, by_v) = @slopes(uv)
     step = vec2(miss.cross(by_v), by_u.cross(miss)) / by_u.cross(by_v)
     if not step.is_finite() { break }
     size = step.max_abs_component()
-    if size < 5e-8 { return uv + step }
-
-    // From where a slope is nearly 0, a whole step would go far past the place.
-    uv += if size > 0.25 { step * (0.25 / size) } else { step }
+    if size < settled_step { return uv + step }
+    uv += if size > longest_step { step * (longest_step / size) } else { step }
   }
 
   // Where the patch is very thin, rounding errors keep the steps from settling.
@@ -77,17 +91,26 @@ pub fn Shape.find(self, place: Vec2<F64>, start: Uv) -> Uv? {
 // The part of a patch that's around one spot.
 pub data Part { shape: read Shape, uv: Uv }
 
+// Each try steps into one patch, and looks for that place in the other. They take turns, so two
+// tries step into both, and the third comes back for the corner where two borders cross. With
+// fewer, such overlaps would be taken for meetings. More find hardly any others, and would slow
+// down every pixel along a seam, since patches that only meet use up all their tries.
+const overlap_tries = 3
+
+// A patch with no width has only its border, so that has to be this deep in another to overlap it.
+// Rounding may put it up to 0.008 pixels inside one that it only touches, at the highest
+// resolution, and adding it there would be a dark line. With much more, it would be left off
+// patches that it truly lies on, near their borders.
+const least_depth_of_line = 0.01
+
 // Returns true only if it finds a place that's in both patches, and not just on a border.
-pub fn Part.overlaps(self, other: Part, tries: Int = 3) -> Bool {
+pub fn Part.overlaps(self, other: Part, tries: Int = overlap_tries) -> Bool {
   if tries == 0 { return false }
 
   inner = @inward()
   found = other.under(inner) else return other.overlaps(self, tries - 1)
-
-  // A patch with no width has only its border, which may be a little off from the one it touches.
-  least_depth = if inner.depth() > @shape.rounding() { @shape.rounding() } else { 0.01 }
-
-  // Where two borders cross, a place in both is found by stepping into each in turn.
+  has_width = inner.depth() > @shape.rounding()
+  least_depth = if has_width { @shape.rounding() } else { least_depth_of_line }
   found.depth() > least_depth or found.overlaps(self, tries - 1)
 }
 
@@ -110,10 +133,18 @@ fn Part.under(self, other: Part) -> Part? {
   Part { shape: @shape, uv: try @shape.find(other.shape.at(other.uv), @uv) }
 }
 
-// Steps in from the border, by about a tenth of a pixel, or by a quarter of a thinner patch.
+// A spot on the border says nothing of overlap, so it's first moved this far in.
+const inward_step = 0.1
+
+// In a patch that's narrower than this, the step is a quarter of the way across. A whole one could
+// end on the far border or beyond, where an overlap can't be told from a meeting. A much smaller
+// share would stay too near this border to tell either.
+const least_width_for_whole_step = 4 * inward_step
+
 fn Part.inward(self) -> Part {
   (by_u, by_v) = @shape.slopes(off_border(@uv))
-  border = vec2(0.1 / max(by_u.length(), 0.4), 0.1 / max(by_v.length(), 0.4))
+  widths = vec2(by_u.length(), by_v.length())
+  border = widths.map(width => inward_step / max(width, least_width_for_whole_step))
   Part { shape: @shape, uv: @uv.max(border).min(1 - border) }
 }
 

@@ -1,4 +1,5 @@
-// A patch's true shape and color, and how far a flat piece of it can be from them.
+// What splitting needs of a patch: its position and color at any spot, and how far a flat piece can
+// be from them. To go the other way, from a place to its spot, use a Shape.
 import vectors { Vec2 }
 import ./curve { Curve, Point }
 import ./mesh { Patch }
