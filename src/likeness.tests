@@ -116,12 +116,9 @@ fn Tally.judge(edit self, patches: List<Patch>, dpi: Dpi, side: Int, inks: Inks 
 
 // The patches' edges get names of their own, so they don't have to agree.
 fn tangled_patches(count: Int, edit rng: Rng) -> List<Patch> {
-  var patches = List.filled_by(count, _ => samples.random_patch(edit rng))
-  for index, edit patch in patches {
-    for edit side in patch.sides { side.edge_name.add(" of {index}") }
-  }
-
-  patches
+  patches =
+    List.filled_by(count, index => Patch { ..samples.random_patch(edit rng), name: "{index}" })
+  samples.relabeled(patches, samples.by_name)
 }
 
 test "a tangled patch shows the colors of its top layer" {
@@ -315,18 +312,16 @@ test "where grids overprint, each plate has their sum" {
   set_time_limit(120s)
   var rng = random.new(each(0..4)), patches = List<Patch>()
   inks = samples.random_inks(edit rng)
-  for layer in 0..3 {
-    for patch in samples.inked(samples.random_grid(edit rng), inks.size, edit rng) {
+  for round in 0..3 {
+    grid = samples.inked(samples.random_grid(edit rng), inks.size, edit rng)
+    for patch in samples.relabeled(grid, _ => "{round}") {
       patches.push(Patch { ..patch, overprints: rng.chance(0.8) })
-    }
-
-    for edit patch in patches[4 * layer..] {
-      for edit side in patch.sides { side.edge_name.add(" of {layer}") }
     }
   }
 
+  patches = samples.relabeled(patches, samples.by_overprinting)
   page = Page { width: 40_640_000, height: 40_640_000, paper: cream }
-  picture = Picture(Artwork { page, inks, mesh: Mesh(samples.parted(patches)) }, 20, 40)
+  picture = Picture(Artwork { page, inks, mesh: Mesh(patches) }, 20, 40)
   plates = List.filled_by(inks.size, i => bytes_of(picture, View { plate: InkIndex(i) }))
   along_edges = pixels_along_edges(patches, 1.27)
   var overprinted = 0

@@ -1,11 +1,11 @@
 import random
 import tasks
 import vectors { Vec2, vec2 }
-import ./ink { Hundredths, Ink, InkIndex, Inks, Mix }
+import ./ink { Ink, InkIndex, Inks }
 import ./mesh { Corner, Edge, Mesh, Patch, Place, Side }
 import ./model
 import ./reader { Page }
-import ./samples { place }
+import ./samples { by_name, by_overprinting, mix_of, page_tint, place, relabeled, tile, tinted }
 
 // A page of 40 mm at this resolution is two bands high.
 const dpi = 50
@@ -108,17 +108,12 @@ test "each painted pixel has a color that the mesh has close to its center" {
 
 test "nothing shows through between patches that touch without sharing edges" {
   var rng = random.new(each(0..10))
-  var patches = samples.random_grid(edit rng)
+  var patches = relabeled(samples.random_grid(edit rng), by_name)
   for edit patch in patches {
-    for edit own in patch.sides {
-      own.edge_name = "{patch.name} {own.edge_name}"
-      own.corner.color = u32(rng.below(1 << 16))
-    }
+    for edit own in patch.sides { own.corner.color = u32(rng.below(1 << 16)) }
   }
 
-  red = "page 1 1\npatch under\ncorner -9 -9 #ff0000\nedge a\ncorner 49 -9 #ff0000\nedge b\n"
-    + "corner 49 49 #ff0000\nedge c\ncorner -9 49 #ff0000\nedge d"
-  pixels = render(reader.parse(red).mesh.patches + patches)
+  pixels = render([tile("under", -90, -90, 490, 490, 0xff0000)] + patches)
   _ = expect_inside_painted(patches, pixels.map(pixel => if pixel?.get(0) == 0 {
     pixel
   } else {
@@ -141,13 +136,6 @@ test "skipping the pieces that are far from a row changes nothing" {
   for piece in samples.pieces_of(page.patches[0], _ => true) { whole.paint(piece, 0) }
   by_row = List.filled_by(side, row => page.render_rows(row, row + 1).bytes)
   expect by_row.flat_map(bytes => copy bytes) == whole.to_bytes()
-}
-
-// A rectangle of one color, whose sides are given in pixels at 254 dpi.
-fn tile(name: Str, left: Int, top: Int, right: Int, bottom: Int, color: Color) -> Patch {
-  corners = [(left, top), (right, top), (right, bottom), (left, bottom)]
-  places = mesh.per_side(i => Place { x: corners[i].0 * 100_000, y: corners[i].1 * 100_000 })
-  samples.straight_patch(name, places, [color; 4])
 }
 
 fn picture_of_tiles(tiles: List<Patch>, width: Int, height: Int, max_depth: Depth = 24) -> Picture {
@@ -176,7 +164,7 @@ test "every row comes out in its place" {
 
 test "coarse patches are listed once each, in the file's order, wherever they are in the picture" {
   var tiles = [(2190, 2200), (500, 510), (0, 10), (1000, 1100), (2300, 2310)].map(
-    ((top, bottom)) => tile("{top}", 0, top, 4, bottom, 0)
+    ((top, bottom)) => tile("{top}", 0, top, 4, bottom)
   )
   for index in [0, 2, 3, 4] { tiles[index].sides[0].corner.color = 0xffffff }
 
@@ -248,13 +236,6 @@ test "a band's memory doesn't depend on how many pieces it gets" (seed: Int) {
   )
 }
 
-// A tile of one mix, of two inks that absorb red and green.
-fn inked_tile(left: Int, right: Int, first: Hundredths, second: Hundredths) -> Patch {
-  var patch = tile("{left} to {right}", left, 0, right, 1, 0)
-  for edit own in patch.sides { own.corner.mix = [first, second, 0, 0, 0, 0, 0, 0] }
-  patch
-}
-
 fn inked_row(tiles: List<Patch>, width: Int) -> Picture {
   page = Page { width: width * 100_000, height: 100_000, paper: 0xc8c8c8 }
   inks: Inks = [Ink { name: "cyan", color: 0x00ffff }, Ink { name: "magenta", color: 0xff00ff }]
@@ -262,15 +243,18 @@ fn inked_row(tiles: List<Patch>, width: Int) -> Picture {
 }
 
 test "a later patch replaces all the inks beneath it, even those that it has at 0" {
-  page = inked_row(
-    [inked_tile(0, 3, 10_000, 2500), inked_tile(1, 2, 0, 0), inked_tile(2, 3, 0, 5000)],
-    4,
-  )
+  tiles: List<Patch> = [
+    tile("under", 0, 0, 3, 1, mix: mix_of([10_000, 2500])),
+    tile("hole", 1, 0, 2, 1),
+    tile("tint", 2, 0, 3, 1, mix: mix_of([0, 5000])),
+  ]
+
+  page = inked_row(tiles, 4)
   expect page.render_rows(0, 1).bytes == [0, 150, 200, 200, 200, 200, 200, 100, 200, 200, 200, 200]
 }
 
 test "inks are blended as percentages, and not as light" {
-  var ramp = inked_tile(0, 4, 0, 0)
+  var ramp = tile("ramp", 0, 0, 4, 1)
   for i in [1, 2] { ramp.sides[i].corner.mix[0] = 10_000 }
   expect inked_row([ramp], 4).render_rows(0, 1).bytes.chunks(3).map(rgb => rgb[0])
     == [175, 125, 75, 25]
@@ -283,11 +267,7 @@ test "marked pixels are summed up over all the bands, and the earliest patch is 
     (0, 10, 6000),
     (1000, 1100, 9000),
     (1050, 1100, 0),
-  ].map(((top, bottom, hundredths)) => {
-    var patch = tile("{top}", 0, top, 4, bottom, 0)
-    for edit own in patch.sides { own.corner.mix[0] = u16(hundredths) }
-    patch
-  })
+  ].map(((top, bottom, hundredths)) => tile("{top}", 0, top, 4, bottom, mix: mix_of([hundredths])))
 
   page = Page { width: 400_000, height: 220_000_000, paper: 0xffffff }
   artwork = Artwork { page, inks: [Ink { name: "black", color: 0 }], mesh: Mesh(tiles) }
@@ -355,16 +335,7 @@ test "corners that total just the limit are never marked, and a hundredth more a
   for edit own in patch.sides {
     (first, second) = (2000 + rng.below(3000), 2000 + rng.below(3000))
     own.corner.color = 0
-    own.corner.mix = [
-      u16(first),
-      0,
-      5000,
-      0,
-      u16(second),
-      0,
-      0,
-      u16(10_000 - first - second + more),
-    ]
+    own.corner.mix = mix_of([first, 0, 5000, 0, second, 0, 0, 10_000 - first - second + more])
   }
 
   page = picture_of([patch], each(0, 3, 24), 0xffffff, List.filled(8, Ink { name: "", color: 0 }))
@@ -378,16 +349,6 @@ test "corners that total just the limit are never marked, and a hundredth more a
   expect painted > 500 and marks == more * painted
 }
 
-// Gives the patches one mix, and has those overprint that `overprints` picks by position.
-fn tinted(take patches: List<Patch>, mix: Mix, overprints: fn(Int) -> Bool) -> List<Patch> {
-  for index, edit patch in patches {
-    patch.overprints = overprints(index)
-    for edit own in patch.sides { own.corner = Corner { place: own.corner.place, mix } }
-  }
-
-  patches
-}
-
 // Each pixel's level on the first plate, or on the one that's given.
 fn plate_of(patches: List<Patch>, max_depth: Depth, inks: Inks, plate: InkIndex = 0) -> List<u8> {
   bytes_of(picture_of(patches, max_depth, 0xffffff, inks), View { plate })
@@ -396,7 +357,6 @@ fn plate_of(patches: List<Patch>, max_depth: Depth, inks: Inks, plate: InkIndex 
 }
 
 const black: Inks = [Ink { name: "black", color: 0 }]
-const fifth: Mix = [2000, 0, 0, 0, 0, 0, 0, 0]
 
 test "alone on the paper, a patch looks the same if it overprints, at any depth limit" {
   set_time_limit(120s)
@@ -432,32 +392,12 @@ test "a coarse patch's spread paint isn't added to a patch that's joined to it" 
 test "any other patch overprints spread paint, but its own isn't added to anything" {
   coarse = coarse_pair("west", "east")
   alone = plate_of(coarse, 0, black)
-  whole_page = [tile("page", -10, -10, 410, 410, 0)]
-  expect plate_of(coarse + tinted(whole_page, fifth, _ => true), 0, black)
-    == alone.map(level => level - 51)
+  expect plate_of(coarse + page_tint(overprints: true), 0, black) == alone.map(level => level - 51)
 
   // Its triangles are 39 pixels square.
-  over =
-    plate_of(tinted(whole_page, fifth, _ => false) + tinted(coarse, fifth, _ => true), 0, black)
+  over = plate_of(page_tint() + tinted(coarse, _ => true), 0, black)
   expect over.all(level => level is 204 | 153)
   expect over.count(level => level == 153) == 39 * 39 < alone.count(level => level == 204)
-}
-
-// Gives every side an edge of its own, so that the patches only touch.
-fn unjoined(take patches: List<Patch>) -> List<Patch> {
-  for edit patch in patches {
-    for edit own in patch.sides { own.edge_name = "{patch.name} {own.edge_name}" }
-  }
-
-  patches
-}
-
-fn relabeled(take patches: List<Patch>, label: Str) -> List<Patch> {
-  for edit patch in patches {
-    for edit own in patch.sides { own.edge_name = "{label} {own.edge_name}" }
-  }
-
-  patches
 }
 
 // Gives the second ink a steep blend from patch to patch, so that their edges are split
@@ -477,29 +417,28 @@ test "an overprinting grid has no seams, at any depth limit" {
   var rng = random.new(each(0..6))
   grid = samples.random_grid(edit rng)
   max_depth: Depth = each(0, 2, 24)
-  expect plate_of(tinted(grid, fifth, _ => true), max_depth, black)
-    == plate_of(tinted(grid, fifth, _ => false), max_depth, black)
+  expect plate_of(tinted(grid, _ => true), max_depth, black)
+    == plate_of(tinted(grid, _ => false), max_depth, black)
 }
 
 test "a grid in which only some patches overprint is rejected, and has no seams if they just touch" {
   set_time_limit(120s)
   var rng = random.new(each(0..6))
   grid = samples.random_grid(edit rng)
-  plain = plate_of(tinted(grid, fifth, _ => false), 24, black)
+  plain = plate_of(tinted(grid, _ => false), 24, black)
   for chosen in [0b0110, 0b1001, 1 + rng.below(14)] {
-    patches = tinted(grid, fifth, index => ((chosen >> index) & 1) == 1)
+    patches = tinted(grid, index => ((chosen >> index) & 1) == 1)
     expect Mesh(patches) fails mesh.Conflict { difference: :overprinting, .. }
-    expect plate_of(samples.parted(patches), 24, black) == plain
+    expect plate_of(relabeled(patches, by_overprinting), 24, black) == plain
   }
 }
 
 test "overprinting patches that touch without sharing edges have no seams either" {
   set_time_limit(120s)
   var rng = random.new(each(0..12))
-  grid = streaked(unjoined(tinted(samples.random_grid(edit rng), fifth, _ => true)), edit rng)
-  under = tinted([tile("page", -10, -10, 410, 410, 0)], fifth, _ => false)
+  grid = streaked(relabeled(tinted(samples.random_grid(edit rng), _ => true), by_name), edit rng)
   plain = grid.map(patch => Patch { ..patch, overprints: false })
-  expect plate_of(under + grid, 24, black_and_clear)
+  expect plate_of(page_tint() + grid, 24, black_and_clear)
     == plate_of(plain, 24, black_and_clear).map(level => level - 51)
 }
 
@@ -514,7 +453,8 @@ test "grids that overprint each other have no seams, even if those coincide" {
 
   // Each has its own second ink at each corner, so it's split in its own way.
   [art, shadow, varnish] = List.filled_by(3, layer => {
-    var patches = relabeled(samples.inked(grids[rng.below(layer + 1) / 2], 2, edit rng), "{layer}")
+    var patches =
+      relabeled(samples.inked(grids[rng.below(layer + 1) / 2], 2, edit rng), _ => "{layer}")
     for edit patch in patches {
       patch.overprints = layer > 0
       for edit own in patch.sides { own.corner.mix[0] = 2000 }
@@ -533,16 +473,15 @@ test "grids that overprint each other have no seams, even if those coincide" {
 test "tiles that meet on or beside centers are added once, and so is one that's collapsed" {
   shift = 50_000 + each(0, 1, -4000, 9000, -10_000, 11_000, -15_000)
   corners = [(-2, -2, 1, 1), (1, -2, 5, 1), (-2, 1, 1, 5), (1, 1, 5, 5)]
-  tiles = corners.map(((left, top, right, bottom)) => {
-    tile("{left} {top}", left, top, right, bottom, 0)
-  })
+  tiles =
+    corners.map(((left, top, right, bottom)) => { tile("{left} {top}", left, top, right, bottom) })
 
-  var row = [tile("line", 1, -2, 1, 5, 0), tile("a", -2, -2, 1, 5, 0), tile("b", 1, -2, 5, 5, 0)]
+  var row = [tile("line", 1, -2, 1, 5), tile("a", -2, -2, 1, 5), tile("b", 1, -2, 5, 5)]
   (row[1].sides[1].edge_name, row[2].sides[3].edge_name) = ("line 3", "line 1")
   shapes = each(tiles, tiles.reversed(), row.reversed(), copy row[..])
   once = samples.moved(shapes, at => Place { x: at.x + shift, y: at.y + shift })
-  first = samples.parted(tinted(once, fifth, _ => each(false, true)))
-  twice = first + tinted(relabeled(once, "again"), fifth, _ => true)
+  first = relabeled(tinted(once, _ => each(false, true)), by_overprinting)
+  twice = first + tinted(relabeled(once, _ => "again"), _ => true)
   page = Page { width: 300_000, height: 300_000, paper: 0xffffff }
   picture = Picture(Artwork { page, inks: black, mesh: Mesh(twice) }, 254, 24)
   expect picture.render_rows(0, 3).bytes == List.filled(27, u8(153))
@@ -551,13 +490,13 @@ test "tiles that meet on or beside centers are added once, and so is one that's 
 // Two layers of two tiles, whose seams are 0.105 and 0.1 pixels left of the center.
 test "two layers whose seams nearly coincide are each added once, in any order" {
   layers = [(39_500, "shadow"), (40_000, "varnish")].flat_map(((seam, label)) => {
-    var pair = [tile("{label} a", -2, -2, 0, 3, 0), tile("{label} b", 0, -2, 2, 3, 0)]
+    var pair = [tile("{label} a", -2, -2, 0, 3), tile("{label} b", 0, -2, 2, 3)]
     pair[1].sides[3].edge_name = "{label} a 1"
     samples.moved(copy pair[..], at => Place { x: at.x + seam, y: at.y })
   })
 
-  var left = tinted(layers, fifth, _ => true)
-  var patches = tinted([tile("art", -2, -2, 3, 3, 0)], fifth, _ => false)
+  var left = tinted(layers, _ => true)
+  var patches = tinted([tile("art", -2, -2, 3, 3)], _ => false)
   while not left.is_empty() { patches.push(left.remove(each(0..left.size))) }
   page = Page { width: 100_000, height: 100_000, paper: 0xffffff }
   picture = Picture(Artwork { page, inks: black, mesh: Mesh(patches) }, 254, 24)
@@ -568,8 +507,7 @@ test "a tangled patch adds just what it shows by itself" {
   set_time_limit(120s)
   var rng = random.new(each(0..8))
   [patch] = samples.inked([samples.random_patch(edit rng)], 1, edit rng) else panic("there's one")
-  under = tinted([tile("page", -10, -10, 410, 410, 0)], fifth, _ => false)
-  expect plate_of(under + [Patch { ..patch, overprints: true }], 24, black)
+  expect plate_of(page_tint() + [Patch { ..patch, overprints: true }], 24, black)
     == plate_of([patch], 24, black).map(level => level.saturating_sub(51))
 }
 
@@ -579,8 +517,9 @@ test "overprinting never takes ink away, or changes one that the patch has at 0"
   var rng = random.new(each(0..4)), patches = List<Patch>()
   max_depth: Depth = each(0, 3, 24)
   for layer in 0..2 {
-    shapes = relabeled(samples.random_grid(edit rng) + [samples.random_patch(edit rng)], "{layer}")
-    patches.append(if max_depth < 24 { unjoined(shapes) } else { shapes })
+    shapes =
+      relabeled(samples.random_grid(edit rng) + [samples.random_patch(edit rng)], _ => "{layer}")
+    patches.append(if max_depth < 24 { relabeled(shapes, by_name) } else { shapes })
   }
 
   patches = samples.inked(patches, 1, edit rng)
@@ -591,7 +530,7 @@ test "overprinting never takes ink away, or changes one that the patch has at 0"
   var before = List.filled(2, List.filled(side * side, u8(255)))
   for count in 1..=patches.size {
     patches[count - 1].overprints = rng.chance(0.7)
-    so_far = samples.parted(copy patches[..count])
+    so_far = relabeled(copy patches[..count], by_overprinting)
     after = [0, 1].map(plate => plate_of(so_far, max_depth, black_and_clear, plate))
     if patches[count - 1].overprints {
       for plate, levels in after {
@@ -607,8 +546,9 @@ test "overprinting never takes ink away, or changes one that the patch has at 0"
 
 // A plate's level is 2.55 for each percent, so each of these alone would be white.
 test "sums aren't rounded, for a plate or for the ink limit" {
-  page =
-    inked_row(List.filled_by(10, i => Patch { ..inked_tile(-i, 1, 15, 1000), overprints: true }), 1)
+  mix = mix_of([15, 1000])
+  tiles = List.filled_by(10, i => Patch { ..tile("{i}", -i, 0, 1, 1, mix: mix), overprints: true })
+  page = inked_row(tiles, 1)
   expect page.render_rows(0, 1, View { plate: 0 }).bytes == [251; 3]
   expect page.render_rows(0, 1, View { ink_limit: 101 }).excess
     == Excess { pixels: 1, highest: 1015 * ink.one_percent / 10, first_patch: 9 }
@@ -618,8 +558,8 @@ test "with overprinting, the picture doesn't depend on where its bands begin" {
   set_time_limit(120s)
   var rng = random.new(each(0..4))
   grid = samples.random_grid(edit rng)
-  shapes = grid + relabeled(grid, "again") + [samples.random_patch(edit rng)]
-  patches = samples.parted(tinted(shapes, fifth, index => index > 2))
+  shapes = grid + relabeled(grid, _ => "again") + [samples.random_patch(edit rng)]
+  patches = relabeled(tinted(shapes, index => index > 2), by_overprinting)
   page = picture_of(patches, each(1, 24), 0xffffff, black)
   by_row = List.filled_by(side, row => page.render_rows(row, row + 1).bytes)
   expect by_row.flat_map(bytes => copy bytes) == page.render_rows(0, side).bytes
@@ -631,7 +571,7 @@ test "with overprinting, the picture doesn't depend on where its bands begin" {
 fn even_layers(shapes: List<Patch>, count: Int, more: Int, edit rng: random.Rng) -> List<Patch> {
   var shares = Map<(Place, Int), List<Int>>(), patches = List<Patch>()
   for layer in 0..count {
-    for shape in relabeled(shapes, "{layer}") {
+    for shape in relabeled(shapes, _ => "{layer}") {
       var patch = Patch { ..samples.restarted(shape, edit rng), overprints: layer > 0 }
       for edit own in patch.sides {
         own.corner = Corner { place: own.corner.place }
@@ -681,7 +621,7 @@ test "blends with one outline and an even sum are even, and are marked only if t
 fn cut_ramp(first: Int, label: Str, edit rng: random.Rng) -> List<Patch> {
   cuts = (List.filled_by(rng.below(12), _ => rng.below(400)) + [0, 400]).sorted()
   var tiles = List.filled_by(cuts.size - 1, i => {
-    var patch = tile("{label} {i}", cuts[i], -10, cuts[i + 1], 410, 0)
+    var patch = tile("{label} {i}", cuts[i], -10, cuts[i + 1], 410)
     patch.sides[3].edge_name = "{label} {i - 1} 1"
     for edit own in patch.sides {
       own.corner.mix[0] = u16((first - 15 * own.corner.place.x / 100_000).abs())
@@ -705,17 +645,16 @@ test "blends with an even sum are even wherever each is cut into patches" {
 test "strips that share edges are added once, however thin they are, at any depth limit" {
   set_time_limit(120s)
   var rng = random.new(each(0..4))
-  under = tinted([tile("page", -10, -10, 410, 410, 0)], fifth, _ => false)
   for round in 0..60 {
     max_depth: Depth = [1, 2, 3, 24][round % 4]
     scale = if max_depth == 24 { 1 << rng.below(8) } else { 1 }
     widths = List.filled_by(2 + rng.below(3), _ => (1_000_000 + rng.below(2_000_000)) / scale)
-    strips = tinted(samples.random_strips(widths, rng.chance(0.5), edit rng), fifth, _ => true)
+    strips = tinted(samples.random_strips(widths, rng.chance(0.5), edit rng), _ => true)
     alone = plate_of(strips.map(patch => Patch { ..patch, overprints: false }), max_depth, black)
     expect plate_of(strips, max_depth, black) == alone
 
     // Spread paint isn't added to the tint.
-    for at, level in plate_of(under + strips, max_depth, black) {
+    for at, level in plate_of(page_tint() + strips, max_depth, black) {
       expect level == alone[at] - 51 or (max_depth < 24 and level == 204)
     }
   }
@@ -728,12 +667,11 @@ test "strips that lie on each other are both added, even if they share an edge" 
   for round in 0..40 {
     max_depth: Depth = [1, 2, 3, 24][round % 4]
     width = 3_000_000 >> rng.below(8)
-    strip = tinted(samples.random_strips([width], rng.chance(0.5), edit rng), fifth, _ => true)
-    var other = relabeled(strip, "other")
+    strip = tinted(samples.random_strips([width], rng.chance(0.5), edit rng), _ => true)
+    var other = relabeled(strip, _ => "other")
     if round % 8 < 4 { other[0].sides[0].edge_name = strip[0].sides[0].edge_name }
-    under = tinted([tile("page", -10, -10, 410, 410, 0)], fifth, _ => false)
-    expect plate_of(under + strip + other, max_depth, black)
-      == plate_of(under + strip, max_depth, black)
+    expect plate_of(page_tint() + strip + other, max_depth, black)
+      == plate_of(page_tint() + strip, max_depth, black)
         .map(level => if level == 153 { 102 } else { level })
   }
 }
@@ -742,45 +680,45 @@ test "strips that lie on each other are both added, even if they share an edge" 
 test "strips that only touch are added once, however thin they are" {
   set_time_limit(120s)
   var rng = random.new(each(0..4))
-  under = tinted([tile("page", -10, -10, 410, 410, 0)], fifth, _ => false)
   for _ in 0..12 {
     widths = List.filled_by(2 + rng.below(3), _ => {
       [0, 2000, 20_000, 80_000, 160_000, 2_000_000][rng.below(6)]
     })
 
-    shapes = unjoined(samples.random_strips(widths, rng.chance(0.3), edit rng))
-    strips = streaked(tinted(shapes, fifth, _ => true), edit rng)
+    shapes = relabeled(samples.random_strips(widths, rng.chance(0.3), edit rng), by_name)
+    strips = streaked(tinted(shapes, _ => true), edit rng)
     alone = plate_of(strips.map(patch => Patch { ..patch, overprints: false }), 24, black_and_clear)
-    expect plate_of(under + strips, 24, black_and_clear) == alone.map(level => level - 51)
+    expect plate_of(page_tint() + strips, 24, black_and_clear) == alone.map(level => level - 51)
   }
 }
 
-// A strip down a page of one pixel. Its sides are given in nanometers from the center.
-fn upright(name: Str, left: Int, right: Int) -> Patch {
-  corners = [(left, -200_000), (right, -200_000), (right, 300_000), (left, 300_000)]
-  places = mesh.per_side(i => Place { x: 50_000 + corners[i].0, y: corners[i].1 })
-  samples.straight_patch(name, places, [0; 4])
-}
-
-// That pixel's level, if each patch overprints 20%.
+// The level of a page's one pixel, if each patch overprints 20%.
 fn level_under(patches: List<Patch>) -> u8 {
   page = Page { width: 100_000, height: 100_000, paper: 0xffffff }
-  artwork = Artwork { page, inks: black, mesh: Mesh(tinted(patches, fifth, _ => true)) }
+  artwork = Artwork { page, inks: black, mesh: Mesh(tinted(patches, _ => true)) }
   Picture(artwork, 254, 24).render_rows(0, 1).bytes[0]
 }
 
+// In nanometers, that pixel's center, and two places that are well off the page.
+const pixel_center = 50_000
+const low = -150_000
+const high = 250_000
+
 test "a thin patch leaves no gap along the seam of a later layer" {
-  (middle, half_width) = (each(0, 1000, -9000), each(0, 3, 1000, 6000))
+  (middle, half_width) = (pixel_center + each(0, 1000, -9000), each(0, 3, 1000, 6000))
   seam = middle + each(0, half_width, 2000, -11_000)
-  hair = upright("hair", middle - half_width, middle + half_width)
-  var west = upright("west", -200_000, seam), east = upright("east", seam, 200_000)
+  hair = tile("hair", middle - half_width, low, middle + half_width, high, unit: 1)
+  var west = tile("west", low, low, seam, high, unit: 1)
+  var east = tile("east", seam, low, high, high, unit: 1)
   east.sides[3].edge_name = "west 1"
   expect level_under(each([hair, west, east], [hair, east, west])) == 153
 }
 
 test "a thin patch in a slit between two joined patches isn't added to them" {
   half_width = each(100, 1000, 6000)
-  (west, east) = (upright("west", -200_000, -half_width), upright("east", half_width, 200_000))
+  (slit_left, slit_right) = (pixel_center - half_width, pixel_center + half_width)
+  west = tile("west", low, low, slit_left, high, unit: 1)
+  east = tile("east", slit_right, low, high, high, unit: 1)
 
   // They're joined by a patch above the page, whose first and third edges are their tops.
   tops = [west.edge(0), east.edge(0)]
@@ -788,7 +726,7 @@ test "a thin patch in a slit between two joined patches isn't added to them" {
   var bridge = samples.straight_patch("bridge", mesh.per_side(i => corners[i].place), [0; 4])
   (bridge.sides[0].edge_name, bridge.sides[2].edge_name) = ("west 0", "east 0")
 
-  var left: List<Patch> = [upright("hair", -half_width, half_width), west, east]
+  var left: List<Patch> = [tile("hair", slit_left, low, slit_right, high, unit: 1), west, east]
   var patches: List<Patch> = [bridge]
   while not left.is_empty() { patches.push(left.remove(each(0..left.size))) }
   expect level_under(patches) == 204
@@ -805,7 +743,7 @@ test "blends with an even sum are even at the tip of a leaf too" {
     y: at.y - tip.y + 20_066_000,
   }) else panic("there's one")
 
-  var art = shape, shadow = Patch { ..relabeled([shape], "shadow")[0], overprints: true }
+  var art = shape, shadow = Patch { ..relabeled([shape], _ => "shadow")[0], overprints: true }
   for i in 0..4 {
     art.sides[i].corner.mix[0] = u16(rng.below(7001))
     shadow.sides[i].corner.mix[0] = 7000 - art.sides[i].corner.mix[0]

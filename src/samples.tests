@@ -30,6 +30,52 @@ pub fn straight_patch(name: Str, places: [Place; 4], colors: [Color; 4]) -> Patc
   Patch { name, sides }
 }
 
+// A rectangle of one color or mix. Its sides are given in units of so many nanometers, which are
+// pixels at 254 dpi unless it says otherwise.
+pub fn tile(
+  name: Str,
+  left: Int,
+  top: Int,
+  right: Int,
+  bottom: Int,
+  color: Color = 0,
+  mix: Mix = ink.no_ink,
+  unit: Int = 100_000,
+) -> Patch {
+  corners = [(left, top), (right, top), (right, bottom), (left, bottom)]
+  places = mesh.per_side(i => Place { x: corners[i].0 * unit, y: corners[i].1 * unit })
+  var patch = straight_patch(name, places, [color; 4])
+  for edit side in patch.sides { side.corner.mix = mix }
+  patch
+}
+
+// Takes the hundredths of the first few inks.
+pub fn mix_of(hundredths: [Int]) -> Mix {
+  var mix = ink.no_ink
+  for i, own in hundredths { mix[i] = Hundredths(own) }
+  mix
+}
+
+const fifth = mix_of([2000])
+
+// Gives the patches 20% of the first ink, and has those overprint that `overprints` picks by index.
+// On a plate, that's 204 by itself, and each further 20% takes away 51.
+pub fn tinted(take patches: List<Patch>, overprints: fn(Int) -> Bool) -> List<Patch> {
+  for index, edit patch in patches {
+    patch.overprints = overprints(index)
+    for edit side in patch.sides {
+      side.corner = Corner { place: side.corner.place, mix: fifth }
+    }
+  }
+
+  patches
+}
+
+// The same tint, all over a page of 40 mm.
+pub fn page_tint(overprints: Bool = false) -> List<Patch> {
+  tinted([tile("page", -10, -10, 410, 410)], _ => overprints)
+}
+
 pub fn moved(take patches: List<Patch>, move: fn(Place) -> Place) -> List<Patch> {
   for edit patch in patches {
     for edit side in patch.sides {
@@ -59,15 +105,20 @@ pub fn restarted(patch: Patch, edit rng: Rng) -> Patch {
   Patch { ..patch, sides }
 }
 
-// Renames the overprinting patches' edges, so that they only touch the ordinary ones.
-pub fn parted(take patches: List<Patch>) -> List<Patch> {
+// Puts a label before the name of each edge, so that patches with different labels only touch.
+pub fn relabeled(take patches: List<Patch>, label: fn(Patch) -> Text) -> List<Patch> {
   for edit patch in patches {
-    if not patch.overprints { continue }
-    for edit side in patch.sides { side.edge_name.add(" overprinted") }
+    prefix = label(patch)
+    for edit side in patch.sides { side.edge_name = "{prefix} {side.edge_name}" }
   }
 
   patches
 }
+
+// Two labels. The first parts each patch from all the others, and the second parts the overprinting
+// ones from the ordinary ones.
+pub fn by_name(patch: Patch) -> Text { patch.name }
+pub fn by_overprinting(patch: Patch) -> Text { "{patch.overprints}" }
 
 // Somewhere in a square of 40 mm. Half are on a coarse grid, so that places often coincide.
 pub fn random_place(edit rng: Rng) -> Place {

@@ -11,9 +11,8 @@ test "a shape is where the model has its patch" (seed: Int) {
 
 test "a spot is found from nearby, even from a border that has no slope" (seed: Int) {
   var rng = random.new(seed)
-  corners = [(0, 0), (30, 0), (30, 20), (0, 20)]
-  places = mesh.per_side(i => samples.place(corners[i].0, corners[i].1))
-  var stiff = samples.straight_patch("stiff", places, [0; 4])
+  var stiff = samples.tile("stiff", 0, 0, 300, 200)
+  places = stiff.sides.map(side => side.corner.place)
   for i, edit side in stiff.sides {
     (side.start_handle, side.end_handle) = (places[i], places[(i + 1) % 4])
   }
