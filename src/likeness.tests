@@ -4,49 +4,40 @@ import math { tau }
 import random { Rng }
 import vectors { Vec2, vec2 }
 import ./ink { InkIndex, Inks }
-import ./mesh { Color, Mesh, Patch, Place }
+import ./mesh { Color, Patch, Place }
 import ./model { Spot, Wanted }
 import ./picture { Dpi, Picture }
 import ./press { View }
-import ./reader { Artwork, Page }
+import ./printing { Setup, bytes_of, cream }
 import ./samples
 
 // These are README.md's limits, in pixels and in sRGB levels.
 const radius = 0.21
 const tolerance = 1.501
 
-// The bytes of a square picture. It allows no warning.
-fn bytes_of(page: Picture, view: View = View {}) -> List<u8> {
-  var ppm = List<u8>()
-  expect page.write_ppm(bytes => ppm.extend(bytes), view).coarse_patches.is_empty()
-  copy (ppm.strip_prefix("P6\n{page.width} {page.width}\n255\n") else panic("the header is wrong"))
+// No patch may be left coarse, so this splits as deep as the program can.
+fn square_setup(dpi: Dpi, side: Int, inks: Inks) -> Setup {
+  Setup { dpi, width: side, height: side, max_depth: 40, paper: cream, inks }
 }
 
-// Returns a square picture's pixels, which are none where the paper shows.
-fn render(patches: List<Patch>, dpi: Dpi, side: Int) -> List<List<F64>?> {
-  length = side * 25_400_000 / dpi
-  [on_black, on_white] = [0, 0xffffff].map(paper => {
-    page = Page { width: length, height: length, paper: u32(paper) }
-    bytes_of(Picture(Artwork { page, mesh: Mesh(patches) }, dpi, 40))
-  }) else panic("there are two papers")
-
-  List.filled_by(side * side, i => {
-    rgb = on_black[3 * i..3 * i + 3]
-    if rgb[0] == on_white[3 * i] { some(rgb.map(level => F64(level))) } else { none }
-  })
+fn plates_of(page: Picture, inks: Inks) -> List<List<u8>> {
+  List.filled_by(inks.size, i => bytes_of(page, View { plate: InkIndex(i) }, may_warn: false))
 }
 
-const cream: Color = 0xf0e6dc
+// Each pixel's levels, which are none where the paper shows. With inks, they're the proof's and
+// then each plate's, and one of the inks has to be a varnish.
+fn levels_of(patches: List<Patch>, setup: Setup) -> List<List<F64>?> {
+  inks = setup.inks
+  if inks.is_empty() {
+    pixels = setup.render(patches, may_warn: false)
+    return pixels.map(pixel => pixel.map(rgb => rgb.map(level => F64(level))))
+  }
 
-// The same, with the proof's levels and then each plate's. One of the inks has to be a varnish.
-fn render_inks(patches: List<Patch>, inks: Inks, dpi: Dpi, side: Int) -> List<List<F64>?> {
-  length = side * 25_400_000 / dpi
-  page = Page { width: length, height: length, paper: cream }
-  picture = Picture(Artwork { page, inks, mesh: Mesh(patches) }, dpi, 40)
-  proof = bytes_of(picture)
-  plates = List.filled_by(inks.size, i => bytes_of(picture, View { plate: InkIndex(i) }))
+  picture = setup.picture(patches)
+  proof = bytes_of(picture, may_warn: false)
+  plates = plates_of(picture, inks)
   varnish = inks.find_where(own => own.name == "varnish") else panic("there's a varnish")
-  List.filled_by(side * side, i => {
+  List.filled_by(setup.width * setup.height, i => {
     levels = proof[3 * i..3 * i + 3] + plates.map(plate => plate[3 * i])
     if plates[varnish][3 * i] == 0 { return some(levels.map(level => F64(level))) }
     expect levels[..3] == [0xf0, 0xe6, 0xdc] and levels[3..].all(level => level == 255)
@@ -73,12 +64,7 @@ fn least_height_around(patch: Patch, spot: Spot, distance: F64) -> F64? {
 data Tally { bare: Int = 0, painted: Int = 0, overlapped: Int = 0, folded: Int = 0 }
 
 fn Tally.judge(edit self, patches: List<Patch>, dpi: Dpi, side: Int, inks: Inks = []) {
-  pixels = if inks.is_empty() {
-    render(patches, dpi, side)
-  } else {
-    render_inks(patches, inks, dpi, side)
-  }
-
+  pixels = levels_of(patches, square_setup(dpi, side, inks))
   pixel_size = 25.4 / F64(dpi)
   for index, pixel in pixels {
     target = (vec2(F64(index % side), F64(index / side)) + 0.5) * pixel_size
@@ -320,9 +306,7 @@ test "where grids overprint, each plate has their sum" {
   }
 
   patches = samples.relabeled(patches, samples.by_overprinting)
-  page = Page { width: 40_640_000, height: 40_640_000, paper: cream }
-  picture = Picture(Artwork { page, inks, mesh: Mesh(patches) }, 20, 40)
-  plates = List.filled_by(inks.size, i => bytes_of(picture, View { plate: InkIndex(i) }))
+  plates = plates_of(square_setup(20, 32, inks).picture(patches), inks)
   along_edges = pixels_along_edges(patches, 1.27)
   var overprinted = 0
   for at in 0..32 * 32 {

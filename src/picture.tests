@@ -1,74 +1,21 @@
 import random
 import tasks
-import vectors { Vec2, vec2 }
 import ./ink { Ink, InkIndex, Inks }
-import ./mesh { Corner, Edge, Mesh, Patch, Place, Side }
+import ./mesh { Corner, Place }
 import ./model
-import ./reader { Page }
+import ./printing {
+  Setup, black, black_and_clear, bytes_of, cream, excess_of, expect_inside_painted, for_each_spot,
+  side,
+}
 import ./samples { by_name, by_overprinting, mix_of, page_tint, place, relabeled, tile, tinted }
-
-// A page of 40 mm at this resolution is two bands high.
-const dpi = 50
-const side = 79
-const pixels_per_millimeter = 50 / 25.4
-
-fn picture_of(patches: List<Patch>, max_depth: Depth, paper: Color, inks: Inks = []) -> Picture {
-  page = Page { width: 40_000_000, height: 40_000_000, paper }
-  Picture(Artwork { page, inks, mesh: Mesh(patches) }, dpi, max_depth)
-}
-
-fn bytes_of(page: Picture, view: View = View {}) -> List<u8> {
-  var ppm = List<u8>()
-  _ = page.write_ppm(bytes => ppm.extend(bytes), view)
-  copy (ppm.strip_prefix("P6\n79 79\n255\n") else panic("the header is wrong"))
-}
-
-// A pixel is painted if it's the same on black paper as on white. Otherwise it's none.
-fn render(patches: List<Patch>, max_depth: Depth = 24) -> List<[u8; 3]?> {
-  on_black = bytes_of(picture_of(patches, max_depth, 0))
-  on_white = bytes_of(picture_of(patches, max_depth, 0xffffff))
-  List.filled_by(side * side, i => {
-    [r, g, b] = on_black[3 * i..3 * i + 3] else panic("a pixel has three bytes")
-    if r == on_white[3 * i] { some([r, g, b]) } else { none }
-  })
-}
-
-// Visits a grid of spots on a patch. Each comes with the pixel that it's in and that pixel's
-// center, and the distance between them in pixels.
-fn for_each_spot(patch: Patch, steps: Int, visit: fn(F64, F64, Int, Vec2<F64>, F64)) {
-  for i in 0..=steps {
-    for j in 0..=steps {
-      (u, v) = (F64(i) / F64(steps), F64(j) / F64(steps))
-      at = model.position(patch, u, v) * pixels_per_millimeter
-      column = at.x.floor().to_int(0, side - 1) else continue
-      row = at.y.floor().to_int(0, side - 1) else continue
-      center = vec2(F64(column), F64(row)) + 0.5
-      visit(u, v, row * side + column, center / pixels_per_millimeter, (at - center).length())
-    }
-  }
-}
-
-// Returns how many centers were found inside.
-fn expect_inside_painted(patches: List<Patch>, pixels: List<[u8; 3]?>) -> Int {
-  var inside = Set<Int>()
-  for patch in patches {
-    for_each_spot(patch, 150, (u, v, index, center, _) => {
-      if not inside.has(index) and model.spot_at(patch, center, vec2(u, v)) is not none {
-        inside.add(index)
-      }
-    })
-  }
-
-  for index in inside { expect pixels[index] is not none }
-  inside.size
-}
 
 test "every center inside a tangled patch is painted, at any depth limit" {
   set_time_limit(120s)
   var rng = random.new(1), found = 0
   for round in 0..80 {
     patches: List<Patch> = [samples.random_patch(edit rng)]
-    found += expect_inside_painted(patches, render(patches, [0, 1, 2, 4, 24][round % 5]))
+    setup = Setup { max_depth: [0, 1, 2, 4, 24][round % 5] }
+    found += expect_inside_painted(patches, setup.render(patches))
   }
 
   expect found > 80 * 1000
@@ -77,7 +24,7 @@ test "every center inside a tangled patch is painted, at any depth limit" {
 test "every center inside a grid is painted, at any depth limit" {
   var rng = random.new(each(0..4))
   patches = samples.random_grid(edit rng)
-  expect expect_inside_painted(patches, render(patches, each(0, 2, 24))) > 3000
+  expect expect_inside_painted(patches, Setup { max_depth: each(0, 2, 24) }.render(patches)) > 3000
 }
 
 // The renderer may be off by a fifth of a pixel, and the spots are up to a tenth apart. It may also
@@ -98,7 +45,8 @@ test "each painted pixel has a color that the mesh has close to its center" {
     })
   }
 
-  for index, pixel in render(patches) {
+  pixels = Setup {}.render(patches)
+  for index, pixel in pixels {
     levels = pixel else continue
     for channel, level in levels {
       expect lowest[index][channel] - 1.5 <= F64(level) <= highest[index][channel] + 1.5
@@ -113,7 +61,7 @@ test "nothing shows through between patches that touch without sharing edges" {
     for edit own in patch.sides { own.corner.color = u32(rng.below(1 << 16)) }
   }
 
-  pixels = render([tile("under", -90, -90, 490, 490, 0xff0000)] + patches)
+  pixels = Setup {}.render([tile("under", -90, -90, 490, 490, 0xff0000)] + patches)
   _ = expect_inside_painted(patches, pixels.map(pixel => if pixel?.get(0) == 0 {
     pixel
   } else {
@@ -123,7 +71,7 @@ test "nothing shows through between patches that touch without sharing edges" {
 
 test "the picture doesn't depend on where its bands begin" {
   var rng = random.new(each(0..10))
-  page = picture_of([samples.random_patch(edit rng)], each(1, 24), 0xffffff)
+  page = Setup { max_depth: each(1, 24) }.picture([samples.random_patch(edit rng)])
   by_row = List.filled_by(side, row => page.render_rows(row, row + 1).bytes)
   expect by_row.flat_map(bytes => copy bytes) == page.render_rows(0, side).bytes
 }
@@ -131,16 +79,11 @@ test "the picture doesn't depend on where its bands begin" {
 test "skipping the pieces that are far from a row changes nothing" {
   set_time_limit(120s)
   var rng = random.new(each(0..12))
-  page = picture_of([samples.random_patch(edit rng)], each(0, 1, 2, 3, 24), 0xffffff)
+  page = Setup { max_depth: each(0, 1, 2, 3, 24) }.picture([samples.random_patch(edit rng)])
   var whole = Band(side, 0, side, 0xffffff)
   for piece in samples.pieces_of(page.patches[0], _ => true) { whole.paint(piece, 0) }
   by_row = List.filled_by(side, row => page.render_rows(row, row + 1).bytes)
   expect by_row.flat_map(bytes => copy bytes) == whole.to_bytes()
-}
-
-fn picture_of_tiles(tiles: List<Patch>, width: Int, height: Int, max_depth: Depth = 24) -> Picture {
-  page = Page { width: width * 100_000, height: height * 100_000, paper: 0xffffff }
-  Picture(Artwork { page, mesh: Mesh(tiles) }, 254, max_depth)
 }
 
 // Each row has a color that spells its number. The sizes are on both sides of the end of a band,
@@ -156,8 +99,8 @@ test "every row comes out in its place" {
   }
 
   var ppm = List<u8>()
-  expect picture_of_tiles(stripes, width, height).write_ppm(bytes => ppm.extend(bytes))
-    == Findings {}
+  page = Setup { dpi: 254, width, height }.picture(stripes)
+  expect page.write_ppm(bytes => ppm.extend(bytes)) == Findings {}
   expect ppm.size == expected.size
   for at, byte in ppm { expect byte == expected[at] }
 }
@@ -169,8 +112,8 @@ test "coarse patches are listed once each, in the file's order, wherever they ar
   for index in [0, 2, 3, 4] { tiles[index].sides[0].corner.color = 0xffffff }
 
   // The second needs no splitting, and the last is off the page.
-  expect picture_of_tiles(tiles, 4, 2200, max_depth: 1).write_ppm(_ => {}).coarse_patches
-    == [0, 2, 3]
+  page = Setup { dpi: 254, width: 4, height: 2200, max_depth: 1 }.picture(tiles)
+  expect page.write_ppm(_ => {}).coarse_patches == [0, 2, 3]
 }
 
 // At 254 dpi, a pixel is 100,000 nm.
@@ -207,10 +150,8 @@ test "the work in a close-up grows no faster than the square root of a patch's s
 
 // Draws a picture of 4,001 pixels by 1, with the origin at its center. A pixel is 1.016 mm.
 fn expect_row_within_2_megabytes(patch: Patch) {
-  page = Page { width: 4001 * 1_016_000, height: 1_016_000, paper: 0xffffff }
-  patches =
-    samples.moved([patch], at => Place { x: at.x + page.width / 2, y: at.y + page.height / 2 })
-  strip = Picture(Artwork { page, mesh: Mesh(patches) }, 25, 40)
+  patches = samples.moved([patch], at => Place { x: at.x + 4001 * 508_000, y: at.y + 508_000 })
+  strip = Setup { dpi: 25, width: 4001, height: 1, max_depth: 40 }.picture(patches)
   expect tasks.isolated(
     limits: tasks.Limits { memory: 2 << 20 },
     () => strip.render_rows(0, 1),
@@ -236,10 +177,13 @@ test "a band's memory doesn't depend on how many pieces it gets" (seed: Int) {
   )
 }
 
-fn inked_row(tiles: List<Patch>, width: Int) -> Picture {
-  page = Page { width: width * 100_000, height: 100_000, paper: 0xc8c8c8 }
-  inks: Inks = [Ink { name: "cyan", color: 0x00ffff }, Ink { name: "magenta", color: 0xff00ff }]
-  Picture(Artwork { page, inks, mesh: Mesh(tiles) }, 254, 24)
+// A row of pixels on gray paper, in two inks that absorb red and green.
+const two_ink_row = Setup {
+  dpi: 254,
+  width: 4,
+  height: 1,
+  paper: 0xc8c8c8,
+  inks: [Ink { name: "cyan", color: 0x00ffff }, Ink { name: "magenta", color: 0xff00ff }],
 }
 
 test "a later patch replaces all the inks beneath it, even those that it has at 0" {
@@ -249,15 +193,14 @@ test "a later patch replaces all the inks beneath it, even those that it has at 
     tile("tint", 2, 0, 3, 1, mix: mix_of([0, 5000])),
   ]
 
-  page = inked_row(tiles, 4)
-  expect page.render_rows(0, 1).bytes == [0, 150, 200, 200, 200, 200, 200, 100, 200, 200, 200, 200]
+  expect bytes_of(two_ink_row.picture(tiles))
+    == [0, 150, 200, 200, 200, 200, 200, 100, 200, 200, 200, 200]
 }
 
 test "inks are blended as percentages, and not as light" {
   var ramp = tile("ramp", 0, 0, 4, 1)
   for i in [1, 2] { ramp.sides[i].corner.mix[0] = 10_000 }
-  expect inked_row([ramp], 4).render_rows(0, 1).bytes.chunks(3).map(rgb => rgb[0])
-    == [175, 125, 75, 25]
+  expect bytes_of(two_ink_row.picture([ramp])).chunks(3).map(rgb => rgb[0]) == [175, 125, 75, 25]
 }
 
 test "marked pixels are summed up over all the bands, and the earliest patch is named" {
@@ -269,9 +212,8 @@ test "marked pixels are summed up over all the bands, and the earliest patch is 
     (1050, 1100, 0),
   ].map(((top, bottom, hundredths)) => tile("{top}", 0, top, 4, bottom, mix: mix_of([hundredths])))
 
-  page = Page { width: 400_000, height: 220_000_000, paper: 0xffffff }
-  artwork = Artwork { page, inks: [Ink { name: "black", color: 0 }], mesh: Mesh(tiles) }
-  expect Picture(artwork, 254, 24).write_ppm(_ => {}, View { ink_limit: 50 }).excess
+  page = Setup { dpi: 254, width: 4, height: 2200, inks: black }.picture(tiles)
+  expect excess_of(page, View { ink_limit: 50 })
     == Excess { pixels: 4 * (10 + 10 + 50), highest: 90 * ink.one_percent, first_patch: 1 }
 }
 
@@ -284,7 +226,8 @@ test "an ink that's solid at every corner is black at every center inside, at an
   var rng = random.new(each(0..5))
   (patches, inks) = samples.varnished(tangle_or_grid(edit rng), edit rng)
   plate = inks.find_where(own => own.name == "varnish") else panic("there's a varnish")
-  bytes = bytes_of(picture_of(patches, each(0, 2, 24), 0x808080, inks), View { plate })
+  page = Setup { max_depth: each(0, 2, 24), paper: 0x808080, inks }.picture(patches)
+  bytes = bytes_of(page, View { plate })
   expect bytes.all(level => level is 0 | 255)
   pixels = bytes.chunks(3).map(rgb => if rgb == [0, 0, 0] { some([u8(0); 3]) } else { none })
   expect expect_inside_painted(patches, pixels) > 500
@@ -296,11 +239,11 @@ test "the proof, the plates and the ink limit are in register, at any depth limi
   var rng = random.new(each(0..8))
   inks = samples.random_inks(edit rng)
   patches = samples.inked(tangle_or_grid(edit rng), inks.size, edit rng)
-  max_depth: Depth = each(0, 3, 24)
-  page = picture_of(patches, max_depth, 0xf0e6dc, inks)
+  setup = Setup { max_depth: each(0, 3, 24), paper: cream, inks }
+  page = setup.picture(patches)
   views = [View {}] + List.filled_by(inks.size, i => View { plate: InkIndex(i) })
   pictures = views.map(view => bytes_of(page, view))
-  expect pictures[1] == bytes_of(picture_of(patches, max_depth, 0, inks), views[1])
+  expect pictures[1] == bytes_of(Setup { ..setup, paper: 0 }.picture(patches), views[1])
 
   // No pixel of this paper's proof is as green as a mark.
   ink_limit = 35 * inks.size
@@ -323,7 +266,7 @@ test "the proof, the plates and the ink limit are in register, at any depth limi
   }
 
   for view in views {
-    expect (page.write_ppm(_ => {}, View { ..view, ink_limit }).excess?.pixels else 0) == marks
+    expect (excess_of(page, View { ..view, ink_limit })?.pixels else 0) == marks
   }
 }
 
@@ -338,35 +281,32 @@ test "corners that total just the limit are never marked, and a hundredth more a
     own.corner.mix = mix_of([first, 0, 5000, 0, second, 0, 0, 10_000 - first - second + more])
   }
 
-  page = picture_of([patch], each(0, 3, 24), 0xffffff, List.filled(8, Ink { name: "", color: 0 }))
+  inks: Inks = List.filled(8, Ink { name: "", color: 0 })
+  page = Setup { max_depth: each(0, 3, 24), inks }.picture([patch])
 
   // The third ink is halfway between two levels, so a rounding error would show as a speck.
   plate = bytes_of(page, View { plate: 2 })
   expect plate.all(level => level is 128 | 255)
   expect bytes_of(page, View { plate: 1 }).all(level => level == 255)
   painted = plate.count(level => level == 128) / 3
-  marks = page.write_ppm(_ => {}, View { ink_limit: 150 }).excess?.pixels else 0
+  marks = excess_of(page, View { ink_limit: 150 })?.pixels else 0
   expect painted > 500 and marks == more * painted
 }
 
-// Each pixel's level on the first plate, or on the one that's given.
-fn plate_of(patches: List<Patch>, max_depth: Depth, inks: Inks, plate: InkIndex = 0) -> List<u8> {
-  bytes_of(picture_of(patches, max_depth, 0xffffff, inks), View { plate })
-    .chunks(3)
-    .map(rgb => rgb[0])
-}
-
-const black: Inks = [Ink { name: "black", color: 0 }]
+const in_black = Setup { inks: black }
+const in_black_and_clear = Setup { inks: black_and_clear }
 
 test "alone on the paper, a patch looks the same if it overprints, at any depth limit" {
   set_time_limit(120s)
   var rng = random.new(each(0..6))
   inks = samples.random_inks(edit rng)
   [patch] = samples.inked([samples.random_patch(edit rng)], inks.size, edit rng) else return
-  max_depth: Depth = each(0, 2, 4, 24)
-  expect bytes_of(picture_of([Patch { ..patch, overprints: true }], max_depth, 0xf0e6dc, inks))
-    == bytes_of(picture_of([patch], max_depth, 0xf0e6dc, inks))
+  setup = Setup { max_depth: each(0, 2, 4, 24), paper: cream, inks }
+  expect bytes_of(setup.picture([Patch { ..patch, overprints: true }]))
+    == bytes_of(setup.picture([patch]))
 }
+
+const unsplit = Setup { max_depth: 0, inks: black }
 
 // Two coarse patches side by side, whose left and right edges bulge. They share the one between
 // them.
@@ -386,16 +326,16 @@ fn coarse_pair(first: Str, second: Str) -> List<Patch> {
 
 test "a coarse patch's spread paint isn't added to a patch that's joined to it" {
   joined = coarse_pair("west overprint", "east overprint")
-  expect plate_of(joined, 0, black) == plate_of(coarse_pair("west", "east"), 0, black)
+  expect unsplit.plate(joined) == unsplit.plate(coarse_pair("west", "east"))
 }
 
 test "any other patch overprints spread paint, but its own isn't added to anything" {
   coarse = coarse_pair("west", "east")
-  alone = plate_of(coarse, 0, black)
-  expect plate_of(coarse + page_tint(overprints: true), 0, black) == alone.map(level => level - 51)
+  alone = unsplit.plate(coarse)
+  expect unsplit.plate(coarse + page_tint(overprints: true)) == alone.map(level => level - 51)
 
   // Its triangles are 39 pixels square.
-  over = plate_of(page_tint() + tinted(coarse, _ => true), 0, black)
+  over = unsplit.plate(page_tint() + tinted(coarse, _ => true))
   expect over.all(level => level is 204 | 153)
   expect over.count(level => level == 153) == 39 * 39 < alone.count(level => level == 204)
 }
@@ -410,26 +350,23 @@ fn streaked(take patches: List<Patch>, edit rng: random.Rng) -> List<Patch> {
   patches
 }
 
-const black_and_clear: Inks = [black[0], Ink { name: "clear", color: 0xffffff }]
-
 test "an overprinting grid has no seams, at any depth limit" {
   set_time_limit(120s)
   var rng = random.new(each(0..6))
   grid = samples.random_grid(edit rng)
-  max_depth: Depth = each(0, 2, 24)
-  expect plate_of(tinted(grid, _ => true), max_depth, black)
-    == plate_of(tinted(grid, _ => false), max_depth, black)
+  setup = Setup { max_depth: each(0, 2, 24), inks: black }
+  expect setup.plate(tinted(grid, _ => true)) == setup.plate(tinted(grid, _ => false))
 }
 
 test "a grid in which only some patches overprint is rejected, and has no seams if they just touch" {
   set_time_limit(120s)
   var rng = random.new(each(0..6))
   grid = samples.random_grid(edit rng)
-  plain = plate_of(tinted(grid, _ => false), 24, black)
+  plain = in_black.plate(tinted(grid, _ => false))
   for chosen in [0b0110, 0b1001, 1 + rng.below(14)] {
     patches = tinted(grid, index => ((chosen >> index) & 1) == 1)
     expect Mesh(patches) fails mesh.Conflict { difference: :overprinting, .. }
-    expect plate_of(relabeled(patches, by_overprinting), 24, black) == plain
+    expect in_black.plate(relabeled(patches, by_overprinting)) == plain
   }
 }
 
@@ -438,8 +375,8 @@ test "overprinting patches that touch without sharing edges have no seams either
   var rng = random.new(each(0..12))
   grid = streaked(relabeled(tinted(samples.random_grid(edit rng), _ => true), by_name), edit rng)
   plain = grid.map(patch => Patch { ..patch, overprints: false })
-  expect plate_of(page_tint() + grid, 24, black_and_clear)
-    == plate_of(plain, 24, black_and_clear).map(level => level - 51)
+  expect in_black_and_clear.plate(page_tint() + grid)
+    == in_black_and_clear.plate(plain).map(level => level - 51)
 }
 
 // Pixels at the outline may have any of the layers, so these grids bleed off the page.
@@ -465,7 +402,8 @@ test "grids that overprint each other have no seams, even if those coincide" {
 
   in_turns = List.filled_by(8, i => copy [shadow, varnish][i % 2][i / 2])
   for patches in [art + shadow + varnish, art + in_turns] {
-    expect plate_of(patches, each(1, 24), black_and_clear).all(level => level == 102)
+    setup = Setup { max_depth: each(1, 24), inks: black_and_clear }
+    expect setup.plate(patches).all(level => level == 102)
   }
 }
 
@@ -482,9 +420,8 @@ test "tiles that meet on or beside centers are added once, and so is one that's 
   once = samples.moved(shapes, at => Place { x: at.x + shift, y: at.y + shift })
   first = relabeled(tinted(once, _ => each(false, true)), by_overprinting)
   twice = first + tinted(relabeled(once, _ => "again"), _ => true)
-  page = Page { width: 300_000, height: 300_000, paper: 0xffffff }
-  picture = Picture(Artwork { page, inks: black, mesh: Mesh(twice) }, 254, 24)
-  expect picture.render_rows(0, 3).bytes == List.filled(27, u8(153))
+  page = Setup { ..one_pixel, width: 3, height: 3 }.picture(twice)
+  expect bytes_of(page) == List.filled(27, u8(153))
 }
 
 // Two layers of two tiles, whose seams are 0.105 and 0.1 pixels left of the center.
@@ -498,17 +435,15 @@ test "two layers whose seams nearly coincide are each added once, in any order" 
   var left = tinted(layers, _ => true)
   var patches = tinted([tile("art", -2, -2, 3, 3)], _ => false)
   while not left.is_empty() { patches.push(left.remove(each(0..left.size))) }
-  page = Page { width: 100_000, height: 100_000, paper: 0xffffff }
-  picture = Picture(Artwork { page, inks: black, mesh: Mesh(patches) }, 254, 24)
-  expect picture.render_rows(0, 1).bytes == [102; 3]
+  expect bytes_of(one_pixel.picture(patches)) == [102; 3]
 }
 
 test "a tangled patch adds just what it shows by itself" {
   set_time_limit(120s)
   var rng = random.new(each(0..8))
   [patch] = samples.inked([samples.random_patch(edit rng)], 1, edit rng) else panic("there's one")
-  expect plate_of(page_tint() + [Patch { ..patch, overprints: true }], 24, black)
-    == plate_of([patch], 24, black).map(level => level.saturating_sub(51))
+  expect in_black.plate(page_tint() + [Patch { ..patch, overprints: true }])
+    == in_black.plate([patch]).map(level => level.saturating_sub(51))
 }
 
 // At a low depth limit, spread paint gives way to a joined patch, so there none is joined.
@@ -516,6 +451,7 @@ test "overprinting never takes ink away, or changes one that the patch has at 0"
   set_time_limit(120s)
   var rng = random.new(each(0..4)), patches = List<Patch>()
   max_depth: Depth = each(0, 3, 24)
+  setup = Setup { max_depth, inks: black_and_clear }
   for layer in 0..2 {
     shapes =
       relabeled(samples.random_grid(edit rng) + [samples.random_patch(edit rng)], _ => "{layer}")
@@ -531,7 +467,7 @@ test "overprinting never takes ink away, or changes one that the patch has at 0"
   for count in 1..=patches.size {
     patches[count - 1].overprints = rng.chance(0.7)
     so_far = relabeled(copy patches[..count], by_overprinting)
-    after = [0, 1].map(plate => plate_of(so_far, max_depth, black_and_clear, plate))
+    after = [0, 1].map(plate => setup.plate(so_far, plate))
     if patches[count - 1].overprints {
       for plate, levels in after {
         for at, level in levels { expect level <= before[plate][at] }
@@ -548,9 +484,9 @@ test "overprinting never takes ink away, or changes one that the patch has at 0"
 test "sums aren't rounded, for a plate or for the ink limit" {
   mix = mix_of([15, 1000])
   tiles = List.filled_by(10, i => Patch { ..tile("{i}", -i, 0, 1, 1, mix: mix), overprints: true })
-  page = inked_row(tiles, 1)
-  expect page.render_rows(0, 1, View { plate: 0 }).bytes == [251; 3]
-  expect page.render_rows(0, 1, View { ink_limit: 101 }).excess
+  page = Setup { ..two_ink_row, width: 1 }.picture(tiles)
+  expect bytes_of(page, View { plate: 0 }) == [251; 3]
+  expect excess_of(page, View { ink_limit: 101 })
     == Excess { pixels: 1, highest: 1015 * ink.one_percent / 10, first_patch: 9 }
 }
 
@@ -560,7 +496,7 @@ test "with overprinting, the picture doesn't depend on where its bands begin" {
   grid = samples.random_grid(edit rng)
   shapes = grid + relabeled(grid, _ => "again") + [samples.random_patch(edit rng)]
   patches = relabeled(tinted(shapes, index => index > 2), by_overprinting)
-  page = picture_of(patches, each(1, 24), 0xffffff, black)
+  page = Setup { max_depth: each(1, 24), inks: black }.picture(patches)
   by_row = List.filled_by(side, row => page.render_rows(row, row + 1).bytes)
   expect by_row.flat_map(bytes => copy bytes) == page.render_rows(0, side).bytes
 }
@@ -606,14 +542,13 @@ test "blends with one outline and an even sum are even, and are marked only if t
   var rng = random.new(each(0..10))
   more = each(0, 1)
   patches = even_layers(samples.random_grid(edit rng), 2 + rng.below(2), more, edit rng)
-  inks: Inks = black_and_clear + [Ink { name: "varnish", color: 0xffffff }]
-  varnish = plate_of(patches, 24, inks, 2)
-  for at, level in plate_of(patches, 24, inks) {
+  setup = Setup { inks: black_and_clear + [Ink { name: "varnish", color: 0xffffff }] }
+  varnish = setup.plate(patches, 2)
+  for at, level in setup.plate(patches) {
     expect level == 77 or (level > 77 and varnish[at] == 255)
   }
 
-  excess =
-    picture_of(patches, 24, 0xffffff, inks).write_ppm(_ => {}, View { ink_limit: 240 }).excess
+  excess = excess_of(setup.picture(patches), View { ink_limit: 240 })
   expect (excess?.pixels else 0) == more * varnish.count(level => level == 0)
 }
 
@@ -638,7 +573,7 @@ test "blends with an even sum are even wherever each is cut into patches" {
   set_time_limit(120s)
   var rng = random.new(each(0..20))
   shadow = cut_ramp(7000, "shadow", edit rng).map(patch => Patch { ..patch, overprints: true })
-  expect plate_of(cut_ramp(0, "art", edit rng) + shadow, 24, black).all(level => level == 77)
+  expect in_black.plate(cut_ramp(0, "art", edit rng) + shadow).all(level => level == 77)
 }
 
 // Strips of 20% are 204 by themselves, and 153 on a tint of as much.
@@ -647,14 +582,15 @@ test "strips that share edges are added once, however thin they are, at any dept
   var rng = random.new(each(0..4))
   for round in 0..60 {
     max_depth: Depth = [1, 2, 3, 24][round % 4]
+    setup = Setup { max_depth, inks: black }
     scale = if max_depth == 24 { 1 << rng.below(8) } else { 1 }
     widths = List.filled_by(2 + rng.below(3), _ => (1_000_000 + rng.below(2_000_000)) / scale)
     strips = tinted(samples.random_strips(widths, rng.chance(0.5), edit rng), _ => true)
-    alone = plate_of(strips.map(patch => Patch { ..patch, overprints: false }), max_depth, black)
-    expect plate_of(strips, max_depth, black) == alone
+    alone = setup.plate(strips.map(patch => Patch { ..patch, overprints: false }))
+    expect setup.plate(strips) == alone
 
     // Spread paint isn't added to the tint.
-    for at, level in plate_of(page_tint() + strips, max_depth, black) {
+    for at, level in setup.plate(page_tint() + strips) {
       expect level == alone[at] - 51 or (max_depth < 24 and level == 204)
     }
   }
@@ -665,14 +601,13 @@ test "strips that lie on each other are both added, even if they share an edge" 
   set_time_limit(120s)
   var rng = random.new(each(0..4))
   for round in 0..40 {
-    max_depth: Depth = [1, 2, 3, 24][round % 4]
+    setup = Setup { max_depth: [1, 2, 3, 24][round % 4], inks: black }
     width = 3_000_000 >> rng.below(8)
     strip = tinted(samples.random_strips([width], rng.chance(0.5), edit rng), _ => true)
     var other = relabeled(strip, _ => "other")
     if round % 8 < 4 { other[0].sides[0].edge_name = strip[0].sides[0].edge_name }
-    expect plate_of(page_tint() + strip + other, max_depth, black)
-      == plate_of(page_tint() + strip, max_depth, black)
-        .map(level => if level == 153 { 102 } else { level })
+    expect setup.plate(page_tint() + strip + other)
+      == setup.plate(page_tint() + strip).map(level => if level == 153 { 102 } else { level })
   }
 }
 
@@ -687,17 +622,12 @@ test "strips that only touch are added once, however thin they are" {
 
     shapes = relabeled(samples.random_strips(widths, rng.chance(0.3), edit rng), by_name)
     strips = streaked(tinted(shapes, _ => true), edit rng)
-    alone = plate_of(strips.map(patch => Patch { ..patch, overprints: false }), 24, black_and_clear)
-    expect plate_of(page_tint() + strips, 24, black_and_clear) == alone.map(level => level - 51)
+    alone = in_black_and_clear.plate(strips.map(patch => Patch { ..patch, overprints: false }))
+    expect in_black_and_clear.plate(page_tint() + strips) == alone.map(level => level - 51)
   }
 }
 
-// The level of a page's one pixel, if each patch overprints 20%.
-fn level_under(patches: List<Patch>) -> u8 {
-  page = Page { width: 100_000, height: 100_000, paper: 0xffffff }
-  artwork = Artwork { page, inks: black, mesh: Mesh(tinted(patches, _ => true)) }
-  Picture(artwork, 254, 24).render_rows(0, 1).bytes[0]
-}
+const one_pixel = Setup { dpi: 254, width: 1, height: 1, inks: black }
 
 // In nanometers, that pixel's center, and two places that are well off the page.
 const pixel_center = 50_000
@@ -711,7 +641,7 @@ test "a thin patch leaves no gap along the seam of a later layer" {
   var west = tile("west", low, low, seam, high, unit: 1)
   var east = tile("east", seam, low, high, high, unit: 1)
   east.sides[3].edge_name = "west 1"
-  expect level_under(each([hair, west, east], [hair, east, west])) == 153
+  expect one_pixel.plate(tinted(each([hair, west, east], [hair, east, west]), _ => true)) == [153]
 }
 
 test "a thin patch in a slit between two joined patches isn't added to them" {
@@ -729,7 +659,7 @@ test "a thin patch in a slit between two joined patches isn't added to them" {
   var left: List<Patch> = [tile("hair", slit_left, low, slit_right, high, unit: 1), west, east]
   var patches: List<Patch> = [bridge]
   while not left.is_empty() { patches.push(left.remove(each(0..left.size))) }
-  expect level_under(patches) == 204
+  expect one_pixel.plate(tinted(patches, _ => true)) == [204]
 }
 
 // The tip is a collapsed edge with different percentages at its ends, and it's just beside a
@@ -749,5 +679,5 @@ test "blends with an even sum are even at the tip of a leaf too" {
     shadow.sides[i].corner.mix[0] = 7000 - art.sides[i].corner.mix[0]
   }
 
-  expect plate_of([art, samples.restarted(shadow, edit rng)], 24, black)[39 * side + 3] == 77
+  expect in_black.plate([art, samples.restarted(shadow, edit rng)])[39 * side + 3] == 77
 }
