@@ -27,6 +27,9 @@ pub data Setup {
   inks: Inks = [],
 }
 
+pub const in_black = Setup { inks: black }
+pub const in_black_and_clear = Setup { inks: black_and_clear }
+
 pub fn Setup.picture(self, patches: List<Patch>) -> Picture {
   page = Page {
     width: @width * 25_400_000 / @dpi,
