@@ -8,10 +8,12 @@ import ./samples { by_name, by_overprinting, page_tint, relabeled, tile, tinted 
 
 const one_pixel = Setup { dpi: 254, width: 1, height: 1, inks: black }
 
-// In nanometers, that pixel's center, and two places that are well off the page.
+// In nanometers, that pixel's center, and four sides that are well off the page.
 const pixel_center = 50_000
-const low = -150_000
-const high = 250_000
+const far_left = -150_000
+const far_right = 250_000
+const far_top = -200_000
+const far_bottom = 300_000
 
 // Gives the second ink a steep blend from patch to patch, so that their edges are split
 // differently.
@@ -165,9 +167,9 @@ test "strips that only touch are added once, however thin they are" {
 test "a thin patch leaves no gap along the seam of a later pair" {
   (middle, half_width) = (pixel_center + each(0, 1000, -9000), each(0, 3, 1000, 6000))
   seam = middle + each(0, half_width, 2000, -11_000)
-  hair = tile("hair", middle - half_width, low, middle + half_width, high, unit: 1)
-  var west = tile("west", low, low, seam, high, unit: 1)
-  var east = tile("east", seam, low, high, high, unit: 1)
+  hair = tile("hair", middle - half_width, far_top, middle + half_width, far_bottom, unit: 1)
+  var west = tile("west", far_left, far_top, seam, far_bottom, unit: 1)
+  var east = tile("east", seam, far_top, far_right, far_bottom, unit: 1)
   east.sides[3].edge_name = "west 1"
   expect one_pixel.plate(tinted(each([hair, west, east], [hair, east, west]), _ => true)) == [153]
 }
@@ -175,8 +177,8 @@ test "a thin patch leaves no gap along the seam of a later pair" {
 test "a thin patch in a slit between two joined patches isn't added to them" {
   half_width = each(100, 1000, 6000)
   (slit_left, slit_right) = (pixel_center - half_width, pixel_center + half_width)
-  west = tile("west", low, low, slit_left, high, unit: 1)
-  east = tile("east", slit_right, low, high, high, unit: 1)
+  west = tile("west", far_left, far_top, slit_left, far_bottom, unit: 1)
+  east = tile("east", slit_right, far_top, far_right, far_bottom, unit: 1)
 
   // They're joined by a patch above the page, whose first and third edges are their tops.
   tops = [west.edge(0), east.edge(0)]
@@ -184,7 +186,11 @@ test "a thin patch in a slit between two joined patches isn't added to them" {
   var bridge = samples.straight_patch("bridge", mesh.per_side(i => corners[i].place), [0; 4])
   (bridge.sides[0].edge_name, bridge.sides[2].edge_name) = ("west 0", "east 0")
 
-  var left: List<Patch> = [tile("hair", slit_left, low, slit_right, high, unit: 1), west, east]
+  var left: List<Patch> = [
+    tile("hair", slit_left, far_top, slit_right, far_bottom, unit: 1),
+    west,
+    east,
+  ]
   var patches: List<Patch> = [bridge]
   while not left.is_empty() { patches.push(left.remove(each(0..left.size))) }
   expect one_pixel.plate(tinted(patches, _ => true)) == [204]
