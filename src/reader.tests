@@ -89,6 +89,16 @@ test "a disagreement names both patches" {
   expect mistake_after("#0000ff", "#0000fe") == "{both} the colors at its ends"
 }
 
+test "a misspelled edge name makes a separate edge, which isn't checked" {
+  expect mistake_after("seam 25.5 20 35 10", "Seam 1 2 3 4") == "accepted"
+}
+
+test "spaces and tabs separate words, but a no-break space doesn't" {
+  expect parse(two_patches.replace(" ", " \t")).mesh.patches == parse(two_patches).mesh.patches
+  east = parse(two_inks.replace("east", "east\u{a0}overprint")).mesh.patches[1]
+  expect east.name == "east\u{a0}overprint" and not east.overprints
+}
+
 test "a mistake is reported with its line" {
   expect parse("// nothing") fails Mistake { line: 1, message: "the file has no `page` line" }
   expect parse("\npage 1 1") fails Mistake { line: 2, message: "no patch follows the page" }

@@ -19,6 +19,14 @@ black="--plate black --ink-limit 280"
 rough="--dpi 150 --max-depth 2 $black"
 [ "$("$PROGRAM" "$examples/overprint.mesh" $rough 2>&1 | cksum)" = "2775772179 564089" ]
 
+# README.md shows these two messages.
+"$PROGRAM" "$examples/awkward.mesh" --dpi 150 --max-depth 3 --out rough.ppm 2> err
+[ "$(cat err)" = "coons: warning: --max-depth 3 left 6 patches coarse, starting with bow-tie" ]
+status=0
+"$PROGRAM" "$examples/inks.mesh" --dpi 300 --plate cyan --ink-limit 280 --out cyan.ppm 2> err || status=$?
+[ $status -eq 4 ]
+[ "$(cat err)" = "coons: over the ink limit: 10142 pixels, up to 319.4%, first in patch 0.2" ]
+
 # The heaviest corner of inks.mesh totals 320.
 "$PROGRAM" "$examples/inks.mesh" --dpi 300 --ink-limit 320 > proof.ppm
 status=0
